@@ -1,0 +1,4 @@
+// A processor whose instructions can wait for an exact time, set nested deadlines and trap on the
+// very cycle that one is missed. README.md describes its instruction set.
+
+pub module
