@@ -1,0 +1,33 @@
+const halt: [u8; 8] = [0x01, 0, 0, 0, 0, 0, 0, 0]
+
+test "the format, worked by hand" {
+  code = [
+    Instruction { op: :add, result: 3, left: 1, right: 2, constant: 0x0a0b_0c0d },
+    Instruction { op: :bne, left: 15, target: 1, constant: 7 },
+  ]
+
+  program: List<u8> = [0x11, 0x12, 3, 0, 0x0d, 0x0c, 0x0b, 0x0a, 0x34, 0xf0, 1, 0, 7, 0, 0, 0]
+  expect encode(code) == program
+  expect decode(program) == code
+}
+
+test "every instruction reads back as it was written" (left: Register, right: Register, n: u32) {
+  op = each(Op.all)
+  result: Register = if op.shape.has_result { 9 } else { 0 }
+  instruction = Instruction { op, result, left, right, constant: n }
+  expect decode(encode([instruction])) == [instruction]
+}
+
+test "a refusal says which instruction is at fault" {
+  expect decode(concat([halt, halt[..7]])) fails :incomplete(1)
+  expect decode(concat([halt, [0, 0, 0, 0, 0, 0, 0, 0]])) fails :unknown_opcode(1)
+  expect decode([0x10, 0, 0, 0, 0, 0, 0, 0]) fails :bad_register(0)
+  expect decode([0x10, 0, 16, 0, 0, 0, 0, 0]) fails :bad_register(0)
+  expect decode([0x10, 0, 1, 1, 0, 0, 0, 0]) fails :bad_register(0)
+  expect decode(concat([halt, [0x30, 0, 2, 0, 0, 0, 0, 0]])) fails :bad_target(1)
+}
+
+test "a program can be as long as a destination can reach" {
+  expect decode(halt.repeat(65_536)).size == 65_536
+  expect decode(halt.repeat(65_537)) fails :too_long
+}
