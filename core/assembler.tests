@@ -1,0 +1,64 @@
+fn code_of(source: Str) -> List<Instruction> { instructions.decode(assemble(source)) }
+
+fn message_for(source: Str) -> Text {
+  _ = assemble(source) catch BadAssembly(e) { return "{e}" }
+  "no mistake"
+}
+
+test "labels, constants, comments and every kind of operand" {
+  source = """
+    base = 0x10        ; a constant: it can use earlier ones
+    top = base + 1_000
+
+    again: add r1, r2, r3 - 4
+      store\tr1 , top + r5
+      bne r1, -1, done
+      jump again
+    done:
+      halt
+    """
+
+  expect code_of(source) == [
+    Instruction { op: :add, result: 1, left: 2, right: 3, constant: 0xffff_fffc },
+    Instruction { op: :store, left: 1, right: 5, constant: 1016 },
+    Instruction { op: :bne, left: 1, target: 4, constant: 0xffff_ffff },
+    Instruction { op: :jump, target: 0 },
+    Instruction { op: :halt },
+  ]
+}
+
+test "any 32-bit number can be written in either base" (n: u32) {
+  expected = [Instruction { op: :set, result: 1, constant: n }]
+  expect code_of("set r1, {n}") == expected
+  expect code_of("set r1, 0x{n.hex(8)}\r\n") == expected
+}
+
+test "a negative constant can be added or subtracted" {
+  expect code_of("back = -4\nset r1, 10 + back")[0].constant == 6
+  expect code_of("back = -4\nset r1, 10 - back")[0].constant == 14
+}
+
+test message_for {
+  ""                       => "no mistake"
+  "halt\n\nfly r1"         => "line 3: there's no instruction called 'fly'"
+  "add r1, r2"             => "line 1: the operands should be as in 'add rd, ra, value'"
+  "halt r1"                => "line 1: the operands should be as in 'halt'"
+  "r3: halt"               => "line 1: 'r3' can't be used as a name"
+  "2nd = 2"                => "line 1: '2nd' can't be used as a name"
+  "a: halt\na = 1"         => "line 2: 'a' is already defined"
+  "jump nowhere"           => "line 1: 'nowhere' isn't defined"
+  "set r16, 1"             => "line 1: 'r16' isn't one of the registers r0 to r15"
+  "set r1, r2 + r3"        => "line 1: 'r2 + r3' isn't a value that can go here"
+  "set r1, 5 - r2"         => "line 1: '5 - r2' isn't a value that can go here"
+  "set r1, 5 +"            => "line 1: '5 +' isn't a value that can go here"
+  "jump r1"                => "line 1: 'r1' isn't a value that can go here"
+  "set r1, 4294967296"     => "line 1: '4294967296' doesn't fit in 32 bits"
+  "set r1, 0xffffffff + 1" => "line 1: '0xffffffff + 1' doesn't fit in 32 bits"
+  "jump last\nlast:"       => "line 1: 'last' isn't the address of an instruction"
+  "set r0, 1"              => "line 1: r0 is always 0, and can't be written"
+}
+
+test "the longest program is assembled, and a longer one is refused" {
+  expect assemble("halt\n".repeat(65_535) + "last: jump last").size == 65_536 * 8
+  expect assemble("halt\n".repeat(65_537)) fails BadAssembly { line: 65_537, mistake: :too_long }
+}
