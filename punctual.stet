@@ -2,3 +2,28 @@
 // very cycle that one is missed. README.md describes its instruction set.
 
 pub module
+
+import ./core/assembler
+import ./core/clock
+import ./core/datapath
+import ./core/instructions
+import ./core/processor
+
+pub type BadAssembly = assembler.BadAssembly
+pub type BadProgram = instructions.BadProgram
+pub type Cycle = clock.Cycle
+pub type Fault = datapath.Fault
+pub type Mistake = assembler.Mistake
+pub type Output = processor.Output
+pub type Processor = processor.Processor
+pub type Report = processor.Report
+pub type State = processor.State
+
+// Turns assembly into a program's bytes.
+pub fn assemble(source: Str) -> List<u8> fails BadAssembly { assembler.assemble(source) }
+
+// Runs a program from the cycle `start` until it stops, or up to and including the cycle `until`.
+pub fn run(program: [u8], until: Cycle, start: Cycle = 0) -> Report fails BadProgram {
+  var machine = Processor.new(program, start)
+  machine.run_until(until)
+}

@@ -1,0 +1,100 @@
+// The processor as a whole: when each instruction finishes, and what it does then.
+
+import ./clock { Cycle }
+import ./datapath { Datapath, Fault }
+import ./instructions { BadProgram, Instruction, register_count }
+
+pub data Output { at: Cycle, channel: u8, value: u32 }
+
+pub type State = running | halted | faulted(Fault)
+
+// What happened in one call of `run_until`, and where that left the processor.
+pub data Report {
+  outputs: List<Output>,
+  state: State,
+
+  // The cycle on which the processor stopped, or else the last one that's been simulated.
+  cycle: Cycle,
+
+  // The address of the instruction that stopped it, or else of the one that's under way.
+  address: Size,
+
+  // How many instructions have taken effect since the processor started.
+  executed: Size,
+  registers: [u32; register_count],
+}
+
+pub type Processor {
+  code: List<Instruction>,
+  core: Datapath,
+  state: State = :running,
+  simulated: Cycle? = none,
+  outputs: List<Output> = [],
+}
+
+// Loads a program, whose first instruction will start on the cycle `start`.
+pub fn Processor.new(program: [u8], start: Cycle = 0) -> Processor fails BadProgram {
+  Processor { code: instructions.decode(program), core: Datapath { now: start } }
+}
+
+// Simulates every cycle up to and including `last`, unless the processor stops first. An
+// instruction that's under way by then carries on in the next call.
+pub fn Processor.run_until(edit self, last: Cycle) -> Report {
+  while @state is :running {
+    if @core.compute(@code, last) is some(fault) {
+      @state = :faulted(fault)
+    } else if not @step(last) {
+      break
+    }
+  }
+
+  simulated = max(last, @simulated else 0)
+  @simulated = simulated
+  Report {
+    outputs: @outputs.take(),
+    state: @state,
+    cycle: if @state is :running { max(simulated, @core.now) } else { @core.now },
+    address: @core.pc,
+    executed: @core.executed,
+    registers: @core.registers,
+  }
+}
+
+// Handles the instruction at which the inner loop stopped. Returns false if nothing more happens by
+// the cycle `last`.
+fn Processor.step(edit self, last: Cycle) -> Bool {
+  instruction = @code.get(@core.pc) else {
+    @state = :faulted(:outside_program)
+    return true
+  }
+
+  finish = @core.now + instruction.op.cost
+  if finish > last { return false }
+
+  @core.now = finish
+  @core.pc = @take_effect(instruction) catch fault {
+    @state = :faulted(fault)
+    return true
+  }
+
+  @core.executed += 1
+  true
+}
+
+// Does what an instruction does as it finishes, and returns the address of the next one.
+fn Processor.take_effect(edit self, instruction: Instruction) -> Size fails Fault {
+  value = @core.value(instruction)
+  match instruction.op {
+    :halt => {
+      @state = :halted
+      return @core.pc
+    }
+    :send => {
+      channel = u8.of(value) else fail :bad_channel
+      @outputs.push(Output { at: @core.now, channel, value: @core.left(instruction) })
+    }
+    else => panic("the inner loop runs every other instruction that fits")
+  }
+
+  @core.pc + 1
+}
