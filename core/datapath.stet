@@ -6,7 +6,7 @@ import ./instructions { Instruction, register_count }
 pub const memory_size = 1 << 16
 
 // What firmware did wrong. A fault stops the processor for good.
-pub type Fault = outside_program | bad_address | division_by_zero | bad_channel
+pub type Fault = outside_program | bad_address | division_by_zero | bad_channel | bad_slot
 
 pub data Datapath {
   // The instruction at pc starts on this cycle.
@@ -73,7 +73,7 @@ pub fn Datapath.compute(edit self, code: [Instruction], horizon: Cycle) -> Fault
         (now, fault) = (finish, :bad_address)
         break
       }
-      :halt | :send => break
+      :halt | :send | :time | :sleep | :until | :slot => break
     }
 
     (now, pc) = (finish, next)

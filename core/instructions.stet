@@ -22,15 +22,18 @@ pub type Register = u8 where it < register_count
 // The operands that an instruction has. In assembly they're written in the order of these columns.
 pub table Shape     | has_result: Bool | has_left: Bool | has_value: Bool | has_target: Bool {
   bare              | false            | false          | false           | false
+  result            | true             | false          | false           | false
   value             | false            | false          | true            | false
   target            | false            | false          | false           | true
   result_value      | true             | false          | true            | false
   left_value        | false            | true           | true            | false
+  value_target      | false            | false          | true            | true
   result_left_value | true             | true           | true            | false
   left_value_target | false            | true           | true            | true
 }
 
-// The cost is in cycles, and never depends on the operands or on whether a branch is taken.
+// The cost is in cycles, and never depends on the operands or on whether a branch is taken. An
+// instruction that waits pays its cost first.
 pub table Op | code: u8 | cost: Int | shape: Shape       | mnemonic: Str = name {
   halt       | 0x01     | 1         | :bare
   set        | 0x10     | 1         | :result_value
@@ -56,6 +59,10 @@ pub table Op | code: u8 | cost: Int | shape: Shape       | mnemonic: Str = name 
   blt        | 0x35     | 2         | :left_value_target
   bge        | 0x36     | 2         | :left_value_target
   send       | 0x40     | 4         | :left_value
+  time       | 0x50     | 1         | :result
+  sleep      | 0x51     | 1         | :value
+  until      | 0x52     | 1         | :value_target
+  slot       | 0x53     | 1         | :left_value
 }
 
 pub data Instruction {

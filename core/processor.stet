@@ -68,7 +68,7 @@ fn Processor.step(edit self, last: Cycle) -> Bool {
     return true
   }
 
-  finish = @core.now + instruction.op.cost
+  finish = @finish_cycle(instruction)
   if finish > last { return false }
 
   @core.now = finish
@@ -79,6 +79,20 @@ fn Processor.step(edit self, last: Cycle) -> Bool {
 
   @core.executed += 1
   true
+}
+
+// Returns the cycle on which an instruction that starts now will finish, including any wait. Time
+// jumps straight there, so a long wait is no more work than a short one.
+fn Processor.finish_cycle(self, instruction: Instruction) -> Int {
+  ready = @core.now + instruction.op.cost
+  left = @core.left(instruction)
+  value = @core.value(instruction)
+  match instruction.op {
+    :sleep => ready + value
+    :until => max(ready, clock.nearest_cycle(value, ready))
+    :slot if value < left => clock.next_slot(left, value, ready)
+    else => ready
+  }
 }
 
 // Does what an instruction does as it finishes, and returns the address of the next one.
@@ -93,6 +107,10 @@ fn Processor.take_effect(edit self, instruction: Instruction) -> Size fails Faul
       channel = u8.of(value) else fail :bad_channel
       @outputs.push(Output { at: @core.now, channel, value: @core.left(instruction) })
     }
+    :time => @core.registers[instruction.result] = clock.reading(@core.now)
+    :sleep => {}
+    :until => if clock.reading(@core.now) != value { return instruction.target }
+    :slot => if value >= @core.left(instruction) { fail :bad_slot }
     else => panic("the inner loop runs every other instruction that fits")
   }
 
