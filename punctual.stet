@@ -4,6 +4,7 @@
 pub module
 
 import ./core/assembler
+import ./core/budgets
 import ./core/clock
 import ./core/datapath
 import ./core/instructions
@@ -11,9 +12,11 @@ import ./core/processor
 
 pub type BadAssembly = assembler.BadAssembly
 pub type BadProgram = instructions.BadProgram
+pub type Budget = budgets.Budget
 pub type Cycle = clock.Cycle
 pub type Fault = datapath.Fault
 pub type Mistake = assembler.Mistake
+pub type Outcome = budgets.Outcome
 pub type Output = processor.Output
 pub type Processor = processor.Processor
 pub type Report = processor.Report

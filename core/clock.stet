@@ -8,7 +8,7 @@
 pub type Cycle = Int where 0 <= it <= 1 << 62
 
 // A cycle that's been worked out, and so may be a little past the last one that can be simulated.
-type Upcoming = Int where 0 <= it <= (1 << 62) + lap
+pub type Upcoming = Int where 0 <= it <= (1 << 62) + lap
 
 // The clock shows the same time again after this many cycles.
 pub const lap = 1 << 32

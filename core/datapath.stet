@@ -6,7 +6,13 @@ import ./instructions { Instruction, register_count }
 pub const memory_size = 1 << 16
 
 // What firmware did wrong. A fault stops the processor for good.
-pub type Fault = outside_program | bad_address | division_by_zero | bad_channel | bad_slot
+pub type Fault =
+  | outside_program
+  | bad_address
+  | division_by_zero
+  | bad_channel
+  | bad_slot
+  | no_budget
 
 pub data Datapath {
   // The instruction at pc starts on this cycle.
@@ -74,6 +80,7 @@ pub fn Datapath.compute(edit self, code: [Instruction], horizon: Cycle) -> Fault
         break
       }
       :halt | :send | :time | :sleep | :until | :slot => break
+      :budget | :deadline | :end | :slack => break
     }
 
     (now, pc) = (finish, next)

@@ -63,6 +63,10 @@ pub table Op | code: u8 | cost: Int | shape: Shape       | mnemonic: Str = name 
   sleep      | 0x51     | 1         | :value
   until      | 0x52     | 1         | :value_target
   slot       | 0x53     | 1         | :left_value
+  budget     | 0x60     | 1         | :value_target
+  deadline   | 0x61     | 1         | :value_target
+  end        | 0x62     | 1         | :bare
+  slack      | 0x63     | 1         | :result
 }
 
 pub data Instruction {

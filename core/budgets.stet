@@ -1,0 +1,123 @@
+// The stack of open time budgets, and the record of how each one ended.
+
+import ./clock { Cycle, Upcoming }
+
+pub type Outcome =
+  | met        // Its `end` finished by the deadline.
+  | missed     // Its deadline came first, and its handler ran.
+  | discarded  // It expired together with a budget around it, so its handler didn't run.
+  | open       // It hadn't ended when the report was made.
+
+// One use of a budget, as it's reported.
+pub data Budget {
+  outcome: Outcome,
+
+  // The cycles that were left when it ended, or when the report was made if it's still open.
+  slack: Int,
+
+  // The address of the instruction that opened it, and how many budgets were around it.
+  address: Size,
+  depth: Size,
+  opened: Cycle,
+
+  // The deadline that the firmware asked for, and the one that it got.
+  wanted: Int,
+  deadline: Int,
+
+  // The address of its `end`, or else of the instruction that was under way.
+  last_address: Size,
+}
+
+pub data OpenBudget { address: Size, handler: u16, opened: Cycle, wanted: Int, deadline: Upcoming }
+
+// The outermost budget is first.
+pub type Budgets { pub readonly stack: List<OpenBudget> = [] }
+  // No budget ends later than any that's around it.
+  claim every inner in 0..@stack.size {
+    every outer in 0..inner { @stack[inner].deadline <= @stack[outer].deadline }
+  }
+
+pub fn Budgets.new() -> Budgets { Budgets {} }
+
+// Returns the earliest deadline of any open budget.
+pub fn Budgets.deadline(self) -> Upcoming? {
+  claim (result is none) == @stack.is_empty()
+  claim if result is some(earliest) {
+    earliest == @stack[@stack.size - 1].deadline
+      and every budget in @stack { earliest <= budget.deadline }
+  }
+
+  @stack.last()?.deadline
+}
+
+// Opens a budget inside all the others. If the deadline that it wants has passed, it expires now.
+pub fn Budgets.open(edit self, address: Size, handler: u16, now: Cycle, wanted: Int) {
+  require wanted <= now + clock.lap
+
+  // The budgets around it are left as they were, and it gets all the time that they allow.
+  spec asked = max(wanted, now)
+  spec allowed = min(asked, (old self).deadline() else asked)
+  claim @stack.size == old @stack.size + 1 and @stack[..old @stack.size] == old @stack
+  claim @stack[old @stack.size].handler == handler and @stack[old @stack.size].deadline == allowed
+
+  own = max(wanted, now)
+  deadline = if @deadline() is some(outer) { min(own, outer) } else { own }
+  @stack.push(OpenBudget { address, handler, opened: now, wanted, deadline })
+}
+
+// Ends the innermost budget, whose work is done. Returns none if there isn't one.
+pub fn Budgets.close(edit self, now: Cycle, address: Size) -> Budget? {
+  claim (result is none) == (old @stack).is_empty()
+  claim @stack == (old @stack)[..max(old @stack.size - 1, 0)]
+  claim if result is some(budget) {
+    budget.outcome == :met and budget.slack == (old @stack)[@stack.size].deadline - now
+  }
+
+  innermost = try @stack.pop()
+  innermost.report(:met, @stack.size, now, address)
+}
+
+// Ends every budget whose deadline is `now`, and returns the handler of the outermost of them.
+pub fn Budgets.expire(edit self, now: Cycle, address: Size, edit ended: List<Budget>) -> u16 {
+  require @deadline() == now
+
+  // Exactly the budgets that still have time stay open, and the first of the others is handled.
+  claim @stack.size < old @stack.size and @stack == (old @stack)[..@stack.size]
+  claim every depth, budget in old @stack { (depth < @stack.size) == (budget.deadline > now) }
+  claim result == (old @stack)[@stack.size].handler
+
+  var outermost = @stack.size - 1
+  while outermost > 0 and @stack[outermost - 1].deadline == now { outermost -= 1 }
+
+  for depth in reverse outermost..@stack.size {
+    outcome: Outcome = if depth == outermost { :missed } else { :discarded }
+    ended.push(@stack[depth].report(outcome, depth, now, address))
+  }
+
+  handler = @stack[outermost].handler
+  @stack.truncate(outermost)
+  handler
+}
+
+pub fn Budgets.report_open(self, now: Cycle, address: Size) -> List<Budget> {
+  List.filled_by(@stack.size, depth => @stack[depth].report(:open, depth, now, address))
+}
+
+fn OpenBudget.report(
+  self,
+  outcome: Outcome,
+  depth: Size,
+  now: Cycle,
+  last_address: Size,
+) -> Budget {
+  Budget {
+    outcome,
+    slack: @deadline - now,
+    address: @address,
+    depth,
+    opened: @opened,
+    wanted: @wanted,
+    deadline: @deadline,
+    last_address,
+  }
+}

@@ -1,0 +1,109 @@
+import punctual { Budget, Outcome, Report }
+import ./helpers { run, stamps }
+
+const lap = 1 << 32
+
+// Each handler sends on its own channel, and so its stamp is 4 cycles after its trap.
+const handlers = """
+  outer: send r0, 1 | halt
+  middle: send r0, 2 | sleep 1000
+  inner: send r0, 3 | sleep 1000
+  """
+
+fn outcomes(report: Report) -> List<(Outcome, Int)> {
+  report.budgets.map(budget => (budget.outcome, budget.slack))
+}
+
+fn traps(report: Report) -> List<(u8, Int)> {
+  report.outputs.map(output => (output.channel, output.at - 4))
+}
+
+test "a budget that's met is reported with its slack" {
+  report = run("budget 10, 0 | mul r1, r1, 2 | slack r2 | end | halt", start: 50)
+  expect report.registers[2] == 6
+  expect report.budgets == [
+    Budget {
+      outcome: :met,
+      slack: 5,
+      address: 0,
+      depth: 0,
+      opened: 51,
+      wanted: 61,
+      deadline: 61,
+      last_address: 3,
+    },
+  ]
+}
+
+test "work that ends on the deadline is on time, and one cycle more isn't" {
+  expect outcomes(run("budget 4, 0 | mul r1, r1, 2 | end | halt")) == [(:met, 0)]
+
+  report = run("budget 3, outer | mul r1, r1, 2 | end | halt | {handlers}")
+  expect outcomes(report) == [(:missed, 0)] and traps(report) == [(1, 4)]
+}
+
+test "a trap comes on the very cycle, and the instruction that's under way does nothing" {
+  work =
+    each("div r1, r2, 1", "send r2, 9", "sleep 50", "until 90, 0", "slot r2, 0", "div r1, r1, 0")
+  allowed = each(0..4)
+  report = run("set r2, 77 | budget {allowed}, outer | {work} | end | halt | {handlers}")
+  expect traps(report) == [(1, 2 + allowed)]
+  expect report.registers[1] == 0 and report.budgets[0].last_address == 2
+}
+
+test "a loop that never ends is trapped" {
+  allowed = each(1000, 1001)
+  expect traps(run("budget {allowed}, outer | spin: jump spin | {handlers}")) == [(1, 1 + allowed)]
+}
+
+test "an inner budget can't extend the deadline around it" {
+  inner = each("budget 100", "budget -1", "deadline 100")
+  report = run("budget 20, outer | {inner}, inner | sleep 50 | end | end | halt | {handlers}")
+  expect traps(report) == [(1, 21)]
+  expect outcomes(report) == [(:discarded, 0), (:missed, 0)]
+  expect report.budgets[0].wanted > 21 and report.budgets[0].deadline == 21
+}
+
+test "of the deadlines that expire together, the outermost is handled and a later one stays" {
+  report =
+    run("deadline 90, outer | deadline 40, middle | deadline 40, inner | sleep 99 | {handlers}")
+  expect traps(report) == [(2, 40), (1, 90)]
+  expect outcomes(report) == [(:discarded, 0), (:missed, 0), (:missed, 0)]
+  expect report.budgets.map(budget => budget.depth) == [2, 1, 0]
+}
+
+test "a handler is still bound by the budgets around it" {
+  report = run("deadline 41, outer | deadline 40, inner | sleep 99 | {handlers}")
+  expect traps(report) == [(1, 41)] and outcomes(report) == [(:missed, 0), (:missed, 0)]
+}
+
+test "an inner budget can be met on the cycle that the outer one is missed" {
+  report = run("deadline 9, outer | deadline 9, inner | sleep 5 | end | end | halt | {handlers}")
+  expect outcomes(report) == [(:met, 0), (:missed, 0)] and traps(report) == [(1, 9)]
+}
+
+test "deadlines keep their order across a wrap" {
+  report = run("deadline 20, outer | deadline -20, inner | sleep 99 | {handlers}", start: lap - 50)
+  expect traps(report) == [(3, lap - 20), (1, lap + 20)]
+}
+
+test "a deadline that has already passed traps at once" {
+  report = run("deadline -5, outer | send r0, 9 | {handlers}")
+  expect traps(report) == [(1, 1)] and report.budgets[0].wanted == -5
+}
+
+test "budgets that are still open are reported with the time that they have left" {
+  source = "budget 100, 0 | budget 50, 0 | sleep 20 | halt"
+  expect run(source, until: 10).open_budgets.map(budget => budget.slack) == [91, 42]
+  expect run(source).open_budgets.map(budget => budget.slack) == [77, 28]
+  expect run(source).open_budgets.all(budget => budget.outcome == :open)
+}
+
+test "end and slack need a budget" {
+  expect run(each("end", "slack r1")).state == :faulted(:no_budget)
+}
+
+test "budgets nest to any depth" {
+  report = run("budget 30_000, outer | deeper: budget -1, inner | jump deeper | {handlers}")
+  expect stamps(report) == [30_005] and report.budgets.size == 10_001
+}
