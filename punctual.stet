@@ -7,6 +7,7 @@ import ./core/assembler
 import ./core/budgets
 import ./core/clock
 import ./core/datapath
+import ./core/inbox
 import ./core/instructions
 import ./core/processor
 
@@ -15,6 +16,8 @@ pub type BadProgram = instructions.BadProgram
 pub type Budget = budgets.Budget
 pub type Cycle = clock.Cycle
 pub type Fault = datapath.Fault
+pub type Input = inbox.Input
+pub type LateInput = processor.LateInput
 pub type Mistake = assembler.Mistake
 pub type Outcome = budgets.Outcome
 pub type Output = processor.Output
@@ -26,7 +29,9 @@ pub type State = processor.State
 pub fn assemble(source: Str) -> List<u8> fails BadAssembly { assembler.assemble(source) }
 
 // Runs a program from the cycle `start` until it stops, or up to and including the cycle `until`.
-pub fn run(program: [u8], until: Cycle, start: Cycle = 0) -> Report fails BadProgram {
-  var machine = Processor.new(program, start)
+// The inputs can be in any order.
+pub fn run(program: [u8], inputs: [Input], until: Cycle, start: Cycle = 0) -> Report
+    fails BadProgram {
+  var machine = Processor.new(program, inputs, start)
   machine.run_until(until)
 }

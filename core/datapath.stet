@@ -79,7 +79,7 @@ pub fn Datapath.compute(edit self, code: [Instruction], horizon: Cycle) -> Fault
         (now, fault) = (finish, :bad_address)
         break
       }
-      :halt | :send | :time | :sleep | :until | :slot => break
+      :halt | :send | :recv | :poll | :time | :sleep | :until | :slot => break
       :budget | :deadline | :end | :slack => break
     }
 

@@ -59,6 +59,8 @@ pub table Op | code: u8 | cost: Int | shape: Shape       | mnemonic: Str = name 
   blt        | 0x35     | 2         | :left_value_target
   bge        | 0x36     | 2         | :left_value_target
   send       | 0x40     | 4         | :left_value
+  recv       | 0x41     | 2         | :result_value
+  poll       | 0x42     | 2         | :result_value
   time       | 0x50     | 1         | :result
   sleep      | 0x51     | 1         | :value
   until      | 0x52     | 1         | :value_target

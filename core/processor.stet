@@ -3,6 +3,7 @@
 import ./budgets { Budget, Budgets }
 import ./clock { Cycle }
 import ./datapath { Datapath, Fault }
+import ./inbox { Inbox, Input }
 import ./instructions { BadProgram, Instruction, register_count }
 
 pub data Output { at: Cycle, channel: u8, value: u32 }
@@ -31,9 +32,22 @@ pub data Report {
   registers: [u32; register_count],
 }
 
+// An input whose cycle has been simulated without it.
+pub data LateInput { input: Input, simulated: Cycle }
+
+LateInput is Shown {
+  fn text(self) -> Text {
+    "an input for cycle {@input.at} is too late, since cycle {@simulated} has been simulated"
+  }
+}
+
+// This is when a wait for an input ends, if there's none to come.
+const no_end = Int.max_value()
+
 pub type Processor {
   code: List<Instruction>,
   core: Datapath,
+  inbox: Inbox,
   budgets: Budgets = Budgets.new(),
   state: State = :running,
   simulated: Cycle? = none,
@@ -44,8 +58,22 @@ pub type Processor {
 }
 
 // Loads a program, whose first instruction will start on the cycle `start`.
-pub fn Processor.new(program: [u8], start: Cycle = 0) -> Processor fails BadProgram {
-  Processor { code: instructions.decode(program), core: Datapath { now: start } }
+pub fn Processor.new(program: [u8], inputs: [Input], start: Cycle = 0) -> Processor
+    fails BadProgram {
+  code = instructions.decode(program)
+  var inbox = Inbox.new()
+  inbox.add(inputs)
+  Processor { code, core: Datapath { now: start }, inbox }
+}
+
+// Adds inputs, in any order, for cycles that haven't been simulated yet. If one is too late, none
+// of them is added.
+pub fn Processor.add_inputs(edit self, inputs: [Input]) fails LateInput {
+  if @simulated is some(simulated) and inputs.first_where(it => it.at <= simulated) is some(input) {
+    fail LateInput { input, simulated }
+  }
+
+  @inbox.add(inputs)
 }
 
 // Simulates every cycle up to and including `last`, unless the processor stops first. An
@@ -113,6 +141,7 @@ fn Processor.finish_cycle(self, instruction: Instruction) -> Int {
     :sleep => ready + value
     :until => max(ready, clock.nearest_cycle(value, ready))
     :slot if value < left => clock.next_slot(left, value, ready)
+    :recv if u8.of(value) is some(channel) => max(ready, @inbox.next(channel)?.at else no_end)
     else => ready
   }
 }
@@ -130,6 +159,16 @@ fn Processor.take_effect(edit self, instruction: Instruction) -> Size fails Faul
     :send => {
       channel = u8.of(value) else fail :bad_channel
       @outputs.push(Output { at: now, channel, value: @core.left(instruction) })
+    }
+    :recv => {
+      channel = u8.of(value) else fail :bad_channel
+      input = @inbox.remove_next(channel) else panic("recv only finishes once it has an input")
+      @core.registers[instruction.result] = input.value
+    }
+    :poll => {
+      channel = u8.of(value) else fail :bad_channel
+      has_arrived = @inbox.next(channel) is some(input) and input.at <= now
+      @core.registers[instruction.result] = if has_arrived { 1 } else { 0 }
     }
     :time => @core.registers[instruction.result] = clock.reading(now)
     :sleep => {}

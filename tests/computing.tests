@@ -74,7 +74,7 @@ test ending {
 }
 
 test "a run stops at its last cycle, and the next carries on from there" {
-  var processor = Processor.new(program_of("again: send r1, 0 | jump again"))
+  var processor = Processor.new(program_of("again: send r1, 0 | jump again"), [])
   first = processor.run_until(15)
   expect stamps(first) == [4, 10] and first.state == :running and first.cycle == 15
   expect processor.run_until(3).cycle == 15
