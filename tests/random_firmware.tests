@@ -1,0 +1,121 @@
+import punctual { Input, Processor, Report }
+import random { Rng }
+import ./model
+
+const lap = 1 << 32
+const length = 400
+
+// Some of these put a wrap, half a lap or the last possible cycle inside the run.
+const starts: List<Int> = [0, lap / 2 - 90, lap - 5, lap - 90, 7 * lap - 200, (1 << 62) - length]
+
+// D is a register to write, R one to read, N a small number, V any value, T a time near the run, C
+// a channel, A an address in memory and L a label. A line is repeated to make it likelier.
+const templates = """
+  set D, V|add D, R, V|sub D, R, V|mul D, R, V|div D, R, V|rem D, R, V|and D, R, V|or D, R, V
+  xor D, R, V|shl D, R, N|shr D, R, N|load D, A|loadb D, A|store R, A|storeb R, A
+  jump L|call L|goto r15|beq R, V, L|bne R, V, L|blt R, V, L|bge R, V, L|halt
+  send R, C|send R, C|send R, C|recv D, C|recv D, C|poll D, C|poll D, C
+  time D|time D|sleep N|sleep N|until T, L|until T, L|until R + N, L|slot r5, N|slot r5, N
+  budget N, L|budget N, L|budget N, L|budget N, L|budget N + N + N, L|budget N + N + N, L
+  budget V, L|deadline T, L|deadline T, L|deadline R + N, L|end|end|end|slack D
+  """
+
+type Trial { source: Text, program: List<u8>, inputs: List<Input>, start: Int }
+
+fn pick(edit rng: Rng, choices: Str) -> Text {
+  options = choices.split_in(ascii_set("|\n"))
+  options[rng.below(options.size)]
+}
+
+fn fill_in(edit rng: Rng, template: Str, start: Int, size: Int) -> Text {
+  var line = ""
+  for letter in template.chars {
+    line.add(match letter {
+      'D' => "r{1 + rng.below(4)}"
+      'R' => "r{rng.below(6)}"
+      'N' => "{rng.below(36)}"
+      'V' => fill_in(edit rng, pick(edit rng, "N|R|R + N|R - N|-N|{rng.below(lap)}"), start, size)
+      'T' => "{(start + rng.below(length) + if rng.below(9) == 0 { lap / 2 } else { 0 }) % lap}"
+      'C' => if rng.below(40) == 0 { "256" } else { "{rng.below(2)}" }
+      'A' => if rng.below(9) == 0 { "{65_530 + rng.below(7)}" } else { "{rng.below(6)}" }
+      'L' => "{rng.below(size)}"
+      else => "{letter}"
+    })
+  }
+
+  line
+}
+
+fn new_trial(edit rng: Rng) -> Trial {
+  start = starts[rng.below(starts.size)]
+  size = 4 + rng.below(20)
+  var source = "set r5, 35\nbudget {rng.below(2 * length)}, {rng.below(size)}\n"
+  for _ in 2..size {
+    source.add(fill_in(edit rng, pick(edit rng, templates), start, size) + "\n")
+  }
+
+  if rng.below(8) > 0 { source.add("jump 1") }
+
+  inputs = List.filled_by(rng.below(24), i => {
+    Input { at: start + 5 * rng.below(length / 5), channel: u8(rng.below(2)), value: u32(i) }
+  })
+
+  Trial { program: punctual.assemble(source), source, inputs, start }
+}
+
+fn Trial.run(self) -> Report { punctual.run(@program, @inputs, @start + length, @start) }
+
+test "skipping waits gives the same report as counting every cycle" (seed: u64) {
+  var rng = random.new(seed)
+  for _ in 0..20 {
+    trial = new_trial(edit rng)
+    expected = model.run(trial.program, trial.inputs, trial.start + length, trial.start)
+    expect (trial.source, trial.run()) == (trial.source, expected)
+  }
+}
+
+test "a run that's cut into pieces, and told of its inputs late, is the same" (seed: u64) {
+  var rng = random.new(seed)
+  for _ in 0..10 {
+    trial = new_trial(edit rng)
+    whole = trial.run()
+    var processor = Processor.new(trial.program, [], trial.start)
+    var outputs = List<punctual.Output>(), budgets = List<punctual.Budget>()
+    var done = trial.start - 1
+    while done < trial.start + length {
+      last = min(done + 1 + rng.below(30), trial.start + length)
+      processor.add_inputs(trial.inputs.filter(input => done < input.at <= last))
+      piece = processor.run_until(last)
+      outputs.extend(piece.outputs)
+      budgets.extend(piece.budgets)
+      done = last
+      if done == trial.start + length { expect Report { ..piece, outputs, budgets } == whole }
+    }
+  }
+}
+
+test "any bytes are either refused or run as the model runs them" (
+  seed: u64,
+  noise: List<(u8, u8)>,
+) {
+  var rng = random.new(seed)
+  trial = new_trial(edit rng)
+  var program = trial.program
+  for (at, byte) in noise.first_items(3) { program[at % program.size] = byte }
+  until = trial.start + length
+  report = punctual.run(program, trial.inputs, until, trial.start) catch _ { return }
+  expect report == model.run(program, trial.inputs, until, trial.start)
+}
+
+// The tests above would show little if their firmware always faulted at once.
+test "random firmware reaches every way for a budget or a run to end" {
+  var rng = random.new(1), seen = Map<Text, Int>()
+  for _ in 0..600 {
+    report = new_trial(edit rng).run()
+    seen.increment("{report.state}")
+    for budget in report.budgets + report.open_budgets { seen.increment(budget.outcome.name) }
+  }
+
+  expect seen.size == punctual.Outcome.all.size + punctual.Fault.all.size + 2
+  expect (seen.get("running") else 0) > 200
+}
