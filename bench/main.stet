@@ -1,0 +1,117 @@
+// Times the processor on large runs, and fails if one of them gives a wrong answer.
+import punctual { Input, Processor }
+import random
+
+const forever = 1 << 62
+
+// Counts the primes below 65,536 with the sieve of Eratosthenes, 300 times over.
+const sieve = """
+  size = 65536
+  again:   set r1, 0
+  clear:   store r0, r1
+           add r1, r1, 4
+           blt r1, size, clear
+           set r1, 2
+           set r4, 0
+  try:     loadb r2, r1
+           bne r2, 0, next
+           add r4, r4, 1
+           add r3, r1, r1
+  cross:   bge r3, size, next
+           storeb r15, r3
+           add r3, r3, r1
+           jump cross
+  next:    add r1, r1, 1
+           set r15, 1
+           blt r1, size, try
+           add r5, r5, 1
+           blt r5, 300, again
+           halt
+  """
+
+// Sends a reading in each 10 ms frame, at 100 MHz.
+const radio = """
+           set r1, 1_000_000
+  frame:   slot r1, 5000
+           budget 999, frame
+           budget 500, skip
+           recv r2, 0
+           end
+           send r2, 0
+  skip:    end
+           jump frame
+  """
+
+const echo = "again: recv r1, 0\n send r1, 0\n jump again"
+const nest = "budget 30_000_000, done\n deeper: budget -1, 0\n jump deeper\n done: halt"
+
+data WrongAnswer {}
+
+fn main() {
+  measure("computing", count_primes)
+  measure("a day of radio frames", run_for_a_day)
+  measure("10 million inputs, out of order", echo_shuffled_inputs)
+  measure("10 million nested budgets", expire_deep_nest)
+  measure("the longest program", run_longest_program)
+}
+
+// The job returns how many instructions it ran.
+fn measure<E>(name: Str, job: fn() -> Int fails E) fails E {
+  start = Clock.monotonic()
+  executed = job()
+  time = Clock.monotonic() - start
+  Console.print("{name}: {executed.with_commas()} instructions in {time.ms()} ms")
+}
+
+fn count_primes() -> Int {
+  report = punctual.run(punctual.assemble(sieve), [], forever)
+  if report.registers[4] != 6542 { fail WrongAnswer {} }
+  report.executed
+}
+
+// The clock wraps 2,011 times. Every tenth frame has no reading.
+fn run_for_a_day() -> Int {
+  var processor = Processor.new(punctual.assemble(radio), [])
+  var sent = 0, executed = 0
+  for second in 0..86_400 {
+    frames = List.filled_by(90, i => (second * 100 + i + i / 9) * 1_000_000)
+    processor.add_inputs(frames.map(at => Input { at: at + 5100, channel: 0, value: 1 }))
+    report = processor.run_until((second + 1) * 100_000_000)
+    if report.outputs.any(output => output.at % 1_000_000 != 5105) { fail WrongAnswer {} }
+    sent += report.outputs.size
+    executed = report.executed
+  }
+
+  if sent != 86_400 * 90 { fail WrongAnswer {} }
+  executed
+}
+
+fn echo_shuffled_inputs() -> Int {
+  var inputs = List.filled_by(10_000_000, i => Input { at: 1000 * i, channel: 0, value: u32(i) })
+  var rng = random.new(1)
+  rng.shuffle(edit inputs)
+  report = punctual.run(punctual.assemble(echo), inputs, forever)
+  if report.outputs.size != inputs.size { fail WrongAnswer {} }
+  for i, output in report.outputs {
+    if output.value != i { fail WrongAnswer {} }
+  }
+
+  report.executed
+}
+
+fn expire_deep_nest() -> Int {
+  report = punctual.run(punctual.assemble(nest), [], forever)
+  if report.budgets.count(budget => budget.outcome == :discarded) != 10_000_000 {
+    fail WrongAnswer {}
+  }
+
+  report.executed
+}
+
+fn run_longest_program() -> Int {
+  source =
+    List.filled_by(65_535, i => "line_{i}: jump line_{i + 1}\n").join("") + "line_65535: halt"
+  report = punctual.run(punctual.assemble(source), [], forever)
+  if report.address != 65_535 { fail WrongAnswer {} }
+  report.executed
+}
