@@ -3,7 +3,8 @@
 import ./clock { Cycle }
 import ./instructions { Instruction, register_count }
 
-pub const memory_size = 1 << 16
+const memory_size = 1 << 16
+const link_register = 15
 
 // What firmware did wrong. A fault stops the processor for good.
 pub type Fault =
@@ -31,62 +32,70 @@ pub fn Datapath.value(self, instruction: Instruction) -> u32 {
 
 // Runs instructions until one faults, would finish after the horizon, or needs the clock, a budget
 // or a channel. The pc is left at that instruction.
-pub fn Datapath.compute(edit self, code: [Instruction], horizon: Cycle) -> Fault? {
-  // These are copied so that they can stay in the host's registers.
-  var now = @now, pc = @pc, executed = @executed
-  var fault: Fault? = none
-  edit registers = @registers
-  edit memory = @memory[..]
-  while code.get(pc) is some(instruction) {
-    finish = now + instruction.op.cost
+pub fn Datapath.compute(edit self, code: [Instruction], horizon: Cycle) fails Fault {
+  while code.get(@pc) is some(instruction) {
+    finish = @now + instruction.op.cost
     if finish > horizon { break }
 
-    left = registers[instruction.left]
-    value = registers[instruction.right] +% instruction.constant
-    rd = instruction.result
-    var next = pc + 1
-    match instruction.op {
-      :set => registers[rd] = value
-      :add => registers[rd] = left +% value
-      :sub => registers[rd] = left -% value
-      :mul => registers[rd] = left *% value
-      :div if value != 0 => registers[rd] = left / value
-      :rem if value != 0 => registers[rd] = left % value
-      :bit_and => registers[rd] = left & value
-      :bit_or => registers[rd] = left | value
-      :xor => registers[rd] = left ^ value
-      :shl => registers[rd] = if value < 32 { left <<% value } else { 0 }
-      :shr => registers[rd] = if value < 32 { left >> value } else { 0 }
-      :load if value <= memory_size - 4 => registers[rd] = memory.load_le32(value)
-      :loadb if value < memory_size => registers[rd] = memory[value]
-      :store if value <= memory_size - 4 => memory.store_le32(value, left)
-      :storeb if value < memory_size => memory[value] = u8.wrap(left)
-      :jump => next = instruction.target
-      :call => {
-        registers[register_count - 1] = u32(next)
-        next = instruction.target
-      }
-      :goto => next = value
-      :beq => if left == value { next = instruction.target }
-      :bne => if left != value { next = instruction.target }
-      :blt => if left < value { next = instruction.target }
-      :bge => if left >= value { next = instruction.target }
-      :div | :rem => {
-        (now, fault) = (finish, :division_by_zero)
-        break
-      }
-      :load | :loadb | :store | :storeb => {
-        (now, fault) = (finish, :bad_address)
-        break
-      }
-      :halt | :send | :recv | :poll | :time | :sleep | :until | :slot => break
-      :budget | :deadline | :end | :slack => break
+    next = @execute(instruction) catch fault {
+      @now = finish
+      fail fault
     }
 
-    (now, pc) = (finish, next)
-    executed += 1
+    @pc = next else break
+    @now = finish
+    @executed += 1
+  }
+}
+
+// Returns the address of the next instruction, or none if the datapath can't run this one alone.
+inline fn Datapath.execute(edit self, instruction: Instruction) -> Size? fails Fault {
+  left = @left(instruction)
+  value = @value(instruction)
+  rd = instruction.result
+  match instruction.op {
+    :set => @registers[rd] = value
+    :add => @registers[rd] = left +% value
+    :sub => @registers[rd] = left -% value
+    :mul => @registers[rd] = left *% value
+    :div => @registers[rd] = left / divisor(value)
+    :rem => @registers[rd] = left % divisor(value)
+    :bit_and => @registers[rd] = left & value
+    :bit_or => @registers[rd] = left | value
+    :xor => @registers[rd] = left ^ value
+    :shl => @registers[rd] = if value < 32 { left <<% value } else { 0 }
+    :shr => @registers[rd] = if value < 32 { left >> value } else { 0 }
+    :load => @registers[rd] = @memory.load_le32(address(value, width: 4))
+    :loadb => @registers[rd] = @memory[address(value, width: 1)]
+    :store => @memory.store_le32(address(value, width: 4), left)
+    :storeb => @memory[address(value, width: 1)] = u8.wrap(left)
+    :jump => return instruction.target
+    :call => {
+      @registers[link_register] = u32(@pc + 1)
+      return instruction.target
+    }
+    :goto => return value
+    :beq => if left == value { return instruction.target }
+    :bne => if left != value { return instruction.target }
+    :blt => if left < value { return instruction.target }
+    :bge => if left >= value { return instruction.target }
+    :halt | :send | :recv | :poll | :time | :sleep | :until | :slot => return none
+    :budget | :deadline | :end | :slack => return none
   }
 
-  (@now, @pc, @executed) = (now, pc, executed)
-  fault
+  @pc + 1
+}
+
+fn divisor(value: u32) -> u32 fails Fault {
+  claim if succeeds { result > 0 }
+
+  if value == 0 { fail :division_by_zero }
+  value
+}
+
+fn address(value: u32, width: u8) -> Size fails Fault {
+  claim if succeeds { result + width <= memory_size }
+
+  if value > memory_size - Int(width) { fail :bad_address }
+  value
 }

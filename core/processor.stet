@@ -81,11 +81,12 @@ pub fn Processor.add_inputs(edit self, inputs: [Input]) fails LateInput {
 pub fn Processor.run_until(edit self, last: Cycle) -> Report {
   while @state is :running {
     horizon = min(last, @budgets.deadline() else last)
-    if @core.compute(@code, horizon) is some(fault) {
+    @core.compute(@code, horizon) catch fault {
       @state = :faulted(fault)
-    } else if not @step(last) {
       break
     }
+
+    if not @step(last) { break }
   }
 
   simulated = max(last, @simulated else 0)
