@@ -3,6 +3,9 @@
 
 pub module
 
+// This covers the modules below too, so no firmware, assembly or input can crash a caller.
+must not panic
+
 import ./core/assembler
 import ./core/budgets
 import ./core/clock

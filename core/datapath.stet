@@ -1,7 +1,7 @@
 // The registers and memory, and the inner loop, which runs the instructions that only use those.
 
 import ./clock { Cycle }
-import ./instructions { Instruction, register_count }
+import ./instructions { Instruction, Op, max_instructions, register_count }
 
 const memory_size = 1 << 16
 const link_register = 15
@@ -19,7 +19,7 @@ pub data Datapath {
   // The instruction at pc starts on this cycle.
   now: Cycle,
   pc: Size = 0,
-  executed: Size = 0,
+  executed: Int = 0,
   registers: [u32; register_count] = [0; register_count],
   memory: Box<[u8; memory_size]> = Box.of([0; memory_size]),
 }
@@ -33,7 +33,19 @@ pub fn Datapath.value(self, instruction: Instruction) -> u32 {
 // Runs instructions until one faults, would finish after the horizon, or needs the clock, a budget
 // or a channel. The pc is left at that instruction.
 pub fn Datapath.compute(edit self, code: [Instruction], horizon: Cycle) fails Fault {
+  require code.size <= max_instructions, @executed <= @now
+
+  // Time only moves forward, and never past the horizon.
+  claim old @now <= @now <= max(horizon, old @now) and @executed <= @now
+
+  // It never stops at an instruction that it could have run.
+  claim if succeeds and code.get(@pc) is some(next) {
+    not only_computes(next.op) or @now + next.op.cost > horizon
+  }
+
   while code.get(@pc) is some(instruction) {
+    decreases horizon - @now
+
     finish = @now + instruction.op.cost
     if finish > horizon { break }
 
@@ -48,8 +60,13 @@ pub fn Datapath.compute(edit self, code: [Instruction], horizon: Cycle) fails Fa
   }
 }
 
+pub spec fn only_computes(op: Op) -> Bool { 0x10 <= op.code < 0x40 }
+
 // Returns the address of the next instruction, or none if the datapath can't run this one alone.
 inline fn Datapath.execute(edit self, instruction: Instruction) -> Size? fails Fault {
+  require @pc < max_instructions
+  claim if succeeds { (result is not none) == only_computes(instruction.op) }
+
   left = @left(instruction)
   value = @value(instruction)
   rd = instruction.result

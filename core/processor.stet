@@ -2,9 +2,9 @@
 
 import ./budgets { Budget, Budgets }
 import ./clock { Cycle }
-import ./datapath { Datapath, Fault }
+import ./datapath { Datapath, Fault, only_computes }
 import ./inbox { Inbox, Input }
-import ./instructions { BadProgram, Instruction, register_count }
+import ./instructions { BadProgram, Instruction, max_instructions, register_count }
 
 pub data Output { at: Cycle, channel: u8, value: u32 }
 
@@ -28,7 +28,7 @@ pub data Report {
   address: Size,
 
   // How many instructions have taken effect since the processor started.
-  executed: Size,
+  executed: Int,
   registers: [u32; register_count],
 }
 
@@ -56,6 +56,9 @@ pub type Processor {
   outputs: List<Output> = [],
   ended: List<Budget> = [],
 }
+  // Time never passes the deadline of a budget that's open.
+  claim every budget in @budgets.stack { @core.now <= budget.deadline < @core.now + clock.lap }
+  claim @code.size <= max_instructions and @core.executed <= @core.now
 
 // Loads a program, whose first instruction will start on the cycle `start`.
 pub fn Processor.new(program: [u8], inputs: [Input], start: Cycle = 0) -> Processor
@@ -79,7 +82,11 @@ pub fn Processor.add_inputs(edit self, inputs: [Input]) fails LateInput {
 // Simulates every cycle up to and including `last`, unless the processor stops first. An
 // instruction that's under way by then carries on in the next call.
 pub fn Processor.run_until(edit self, last: Cycle) -> Report {
+  claim terminates
+
   while @state is :running {
+    decreases (Int(@state is :running), max(last - @core.now, 0), @budgets.stack.size)
+
     horizon = min(last, @budgets.deadline() else last)
     @core.compute(@code, horizon) catch fault {
       @state = :faulted(fault)
@@ -107,6 +114,11 @@ pub fn Processor.run_until(edit self, last: Cycle) -> Report {
 // Handles the instruction at which the inner loop stopped. Returns false if nothing more happens by
 // the cycle `last`.
 fn Processor.step(edit self, last: Cycle) -> Bool {
+  proved require @state is :running
+  proved require if @code.get(@core.pc) is some(next) and only_computes(next.op) {
+    @core.now + next.op.cost > min(last, @budgets.deadline() else last)
+  }
+
   instruction = @code.get(@core.pc) else {
     @state = :faulted(:outside_program)
     return true
@@ -149,6 +161,11 @@ fn Processor.finish_cycle(self, instruction: Instruction) -> Int {
 
 // Does what an instruction does as it finishes, and returns the address of the next one.
 fn Processor.take_effect(edit self, instruction: Instruction) -> Size fails Fault {
+  proved require not only_computes(instruction.op) and @core.pc < max_instructions
+  proved require if instruction.op is :recv and u8.of(@core.value(instruction)) is some(channel) {
+    @inbox.next(channel) is not none
+  }
+
   now = @core.now
   pc = @core.pc
   value = @core.value(instruction)
