@@ -104,14 +104,14 @@ inline fn Datapath.execute(edit self, instruction: Instruction) -> Size? fails F
 }
 
 fn divisor(value: u32) -> u32 fails Fault {
-  claim if succeeds { result > 0 }
+  claim if value > 0 { succeeds and result == value } else { fails }
 
   if value == 0 { fail :division_by_zero }
   value
 }
 
 fn address(value: u32, width: u8) -> Size fails Fault {
-  claim if succeeds { result + width <= memory_size }
+  claim if value + width <= memory_size { succeeds and result == value } else { fails }
 
   if value > memory_size - Int(width) { fail :bad_address }
   value

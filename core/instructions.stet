@@ -105,7 +105,9 @@ const ops_by_code: List<Op?> = List.filled_by(256, code => op_with_code(code))
 fn op_with_code(code: Int) -> Op? { Op.all.first_where(op => op.code == code) }
 
 pub fn decode(program: [u8]) -> List<Instruction> fails BadProgram {
-  claim if succeeds { result.size <= max_instructions }
+  claim if succeeds {
+    result.size * instruction_size == program.size and result.size <= max_instructions
+  }
 
   count = program.size / instruction_size
   if count > max_instructions { fail :too_long }

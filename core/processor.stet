@@ -58,6 +58,7 @@ pub type Processor {
 }
   // Time never passes the deadline of a budget that's open.
   claim every budget in @budgets.stack { @core.now <= budget.deadline < @core.now + clock.lap }
+  claim every budget in @ended { is_honest(budget) }
   claim @code.size <= max_instructions and @core.executed <= @core.now
 
 // Loads a program, whose first instruction will start on the cycle `start`.
@@ -83,6 +84,13 @@ pub fn Processor.add_inputs(edit self, inputs: [Input]) fails LateInput {
 // instruction that's under way by then carries on in the next call.
 pub fn Processor.run_until(edit self, last: Cycle) -> Report {
   claim terminates
+  claim every budget in result.budgets { is_honest(budget) }
+
+  // A run doesn't end early, or put off a trap that's due.
+  claim result.state == @state
+  claim if @state is :running {
+    result.cycle >= last and every budget in @budgets.stack { budget.deadline > last }
+  }
 
   while @state is :running {
     decreases (Int(@state is :running), max(last - @core.now, 0), @budgets.stack.size)
@@ -118,6 +126,32 @@ fn Processor.step(edit self, last: Cycle) -> Bool {
   proved require if @code.get(@core.pc) is some(next) and only_computes(next.op) {
     @core.now + next.op.cost > min(last, @budgets.deadline() else last)
   }
+
+  // An instruction is trapped, or finishes, or is left for a later run.
+  claim if @code.get(old @core.pc) is some(next) {
+    due = (old self).finish_cycle(next)
+    if (old @budgets).deadline() is some(deadline) and deadline < due and deadline <= last {
+      has_trapped(old self, self, deadline)
+    } else if due <= last {
+      // Work that fits is never interrupted.
+      @core.now == due and (@core.executed == old @core.executed + 1 or @state is :faulted(_))
+    } else {
+      identical(self, old self)
+    }
+  }
+
+  claim if @code.get(old @core.pc) is some(next) and @core.executed > old @core.executed {
+    has_waited(next, old self, self) and has_opened(next, old self, self)
+  }
+
+  // No instruction or trap changes a budget that stays open.
+  claim every depth in 0..min(@budgets.stack.size, old @budgets.stack.size) {
+    @budgets.stack[depth] == (old @budgets.stack)[depth]
+  }
+
+  // Whatever is sent is stamped with the current cycle, which no open deadline is before.
+  claim @outputs == old @outputs
+    or (@outputs.size == old @outputs.size + 1 and @outputs[old @outputs.size].at == @core.now)
 
   instruction = @code.get(@core.pc) else {
     @state = :faulted(:outside_program)
@@ -203,4 +237,65 @@ fn Processor.take_effect(edit self, instruction: Instruction) -> Size fails Faul
   }
 
   pc + 1
+}
+
+// The claims above are written in terms of these definitions, which are never compiled.
+
+// No budget ends after its deadline, and one that expires does so on that very cycle.
+spec fn is_honest(budget: Budget) -> Bool {
+  if budget.outcome is :met { budget.slack >= 0 } else { budget.slack == 0 }
+}
+
+// The outermost budget that has run out is handled on that cycle, the ones inside it are gone, and
+// the instruction that was under way has done nothing.
+spec fn has_trapped(before: Processor, after: Processor, deadline: Int) -> Bool {
+  kept = after.budgets.stack.size
+  kept < before.budgets.stack.size
+    and after.budgets.stack == before.budgets.stack[..kept]
+    and (every depth, budget in before.budgets.stack {
+      (depth < kept) == (budget.deadline > deadline)
+    })
+    and after.core.now == deadline
+    and after.core.pc == before.budgets.stack[kept].handler
+    and after.core.registers == before.core.registers
+    and identical(after.core.memory, before.core.memory)
+    and identical(after.inbox, before.inbox)
+    and after.outputs == before.outputs
+    and after.state == before.state
+}
+
+// What firmware can count on when an instruction that waits has finished.
+spec fn has_waited(instruction: Instruction, before: Processor, after: Processor) -> Bool {
+  value = Int(before.core.value(instruction))
+  period = Int(before.core.left(instruction))
+  ready = before.core.now + instruction.op.cost
+  now = after.core.now
+  ahead = (value - ready).floor_mod(clock.lap)
+  match instruction.op {
+    :sleep => now == ready + value
+    :until if ahead < clock.lap / 2 =>
+      now == ready + ahead and now % clock.lap == value and after.core.pc == before.core.pc + 1
+    :until => now == ready and after.core.pc == instruction.target
+    :slot => period > 0 and now % period == value and ready <= now < ready + period
+    :recv => value < 256
+      and before.inbox.next(u8(value)) is some(input)
+      and now == max(ready, input.at)
+      and after.core.registers[instruction.result] == input.value
+    else => now == ready
+  }
+}
+
+// A new budget has the handler that was named, and the time that was asked for, unless a budget
+// around it ends sooner.
+spec fn has_opened(instruction: Instruction, before: Processor, after: Processor) -> Bool {
+  if instruction.op is not :budget | :deadline { return true }
+  value = Int(before.core.value(instruction))
+  now = after.core.now
+  ahead = (value - now).floor_mod(clock.lap)
+  asked = now
+    + if instruction.op is :budget { value } else if ahead < clock.lap / 2 { ahead } else { 0 }
+  depth = before.budgets.stack.size
+  after.budgets.stack.size == depth + 1
+    and after.budgets.stack[depth].handler == instruction.target
+    and after.budgets.stack[depth].deadline == min(asked, before.budgets.deadline() else asked)
 }
