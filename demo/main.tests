@@ -35,3 +35,18 @@ test "each machine sends inside its slot, or not at all" {
     It ran 195 instructions in 3000 cycles.
     """
 }
+
+test "whatever the sensor does, the radio is only used inside the slot" (
+  readings: List<(u16, u16)>,
+) {
+  slot = each(0, 250, 800)
+  var inputs =
+    readings.map(((at, value)) => Input { at: start + at % 9000, channel: sensor, value })
+  inputs.push(Input { at: start, channel: setup, value: u32(slot) })
+  report = punctual.run(punctual.assemble(firmware), inputs, until: start + 10_000, start: start)
+  expect report.outputs.size >= 9
+  for output in report.outputs.filter(output => output.channel == radio) {
+    // A send takes the four cycles before its stamp.
+    expect slot <= (output.at - 4) % 1000 <= slot + 200 - 4
+  }
+}
