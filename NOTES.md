@@ -20,3 +20,16 @@
    each cycle.
 6. My firmware never sees an input before it arrives, and none is lost or read twice.
 7. Bad firmware is refused or faults. It never crashes the program that's trying it.
+
+## Other rules
+- Inputs may be given in any order. Those on one channel for the same cycle are read in the order
+  given, and one from before `start` is already waiting.
+- A `recv` with no input to come and no budget around it waits for good, and the state stays `running`.
+- If one input in a call of `add_inputs` is too late, none of them is added.
+- A `run_until` for a cycle that's already been simulated does nothing.
+- An instruction faults as it finishes, so a deadline that comes first traps it instead. Running
+  outside the program faults at once, even on a deadline's cycle.
+- Halting or faulting leaves budgets open. They're reported with the slack that they had then.
+- A program is refused before it runs if any instruction, reached or not, has an unknown opcode, writes
+  to r0 or a register that doesn't exist, or names a label outside the program. Unused fields are
+  ignored.

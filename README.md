@@ -1,4 +1,136 @@
 # punctual
 
 A simulator for an invented processor whose instructions can wait for an exact time, set nested
-deadlines and trap on the very cycle that one is missed.
+deadlines and trap on the very cycle that one is missed. It's for trying firmware that has to keep to
+a time slot, such as a factory radio's. Give it a program and timed inputs, and it returns stamped
+outputs and the slack in each budget. An idle wait of any length is skipped in one jump.
+
+## Using it
+
+Add it to your project with `stet add PATH/TO/THIS/FOLDER factory/punctual`.
+
+```stet
+import factory/punctual { Input }
+
+const firmware = """
+          set r1, 1000
+  frame:  slot r1, 200        ; Wait for cycle 200 of a 1,000-cycle frame.
+          budget 50, frame    ; Allow 50 cycles, or give up on this frame.
+          recv r2, 0
+          send r2, 7
+          end
+          jump frame
+  """
+
+fn main() {
+  program = punctual.assemble(firmware)
+  report = punctual.run(program, [Input { at: 230, channel: 0, value: 42 }], until: 2000)
+  for output in report.outputs { Console.print("sent {output.value} on cycle {output.at}") }
+  for budget in report.budgets { Console.print("{budget.outcome}, with slack {budget.slack}") }
+  if report.state is :faulted(fault) { Console.print("{fault} at instruction {report.address}") }
+}
+```
+
+```text
+sent 42 on cycle 234
+met, with slack 16
+missed, with slack 0
+```
+
+| Call | What it does |
+|-|-|
+| `assemble(source)` | Returns a program's bytes, or fails with the line of the first mistake that it finds. |
+| `run(program, inputs, until, start = 0)` | Simulates up to and including the cycle `until`, and returns a `Report`. It fails if the bytes aren't a program. Set `start` just below 2^32 to try a wrap. |
+| `Processor.new(program, inputs, start = 0)` | Loads a program to run in pieces, as for a long run or for machines that answer each other. |
+| `processor.run_until(cycle)` | Carries on, and reports what has happened since the last call. |
+| `processor.add_inputs(inputs)` | Adds inputs. It fails if one is for a cycle that's been simulated. |
+
+A `Report` has the `outputs`, the `budgets` that ended (`met`, `missed` or `discarded`), the
+`open_budgets`, the `state` (`running`, `halted` or `faulted`) and the `registers`. It holds every
+event, and firmware that never waits is run an instruction at a time, so run long stretches in pieces.
+
+[demo/](demo/main.stet) has two machines that share a radio while their clocks wrap, and is a good
+place to start. To see it, run `stet build demo/main.stet -o tmp/demo && tmp/demo`.
+
+## The processor
+
+It has 16 registers of 32 bits, 64 KiB of data memory, and 256 channels for input and output.
+Registers and memory start as zeros, and r0 stays 0. Numbers are unsigned and wrap. A program has up to
+65,536 instructions of eight bytes, laid out as [core/instructions.stet](core/instructions.stet) says,
+and an address in it counts instructions.
+
+An instruction pays its cost, then waits if it's one that waits, and takes effect as it finishes. That's
+the cycle that's stamped on an output, and the one on which the next instruction starts. You count
+cycles from 0 to 2^62, but firmware's clock shows only the low 32 bits.
+
+`rd` is a register to write and `ra` one to read. `v` is a number, a register, or both, as in `r3 + 8`.
+
+| Instruction | Cost | What it does |
+|-|-|-|
+| `time rd` | 1 | Reads the clock. |
+| `sleep v` | 1 | Waits for v more cycles. |
+| `until v, late` | 1 | Waits until the clock shows v. If that has passed, it goes to `late` at once, and so it does if v is 2^31 or more cycles ahead, which looks the same. |
+| `slot ra, v` | 1 | Waits until v cycles into a frame of ra cycles. Frames start from cycle 0, and a wrap doesn't shift them. |
+| `budget v, handler` | 1 | Opens a budget that ends v cycles later. |
+| `deadline v, handler` | 1 | Opens a budget that ends when the clock shows v. A time that `until` would call late traps at once. |
+| `end` | 1 | Closes the innermost budget. |
+| `slack rd` | 1 | Reads the cycles that are left in it. |
+| `send ra, v` | 4 | Outputs ra on channel v. |
+| `recv rd, v` | 2 | Takes the next input on channel v, and waits if there's none yet. Put it in a budget for a timeout. |
+| `poll rd, v` | 2 | Gives 1 if an input is waiting on channel v, or else 0. |
+| `set rd, v` | 1 | Copies v. |
+| `add`, `sub`, `and`, `or`, `xor`, `shl`, `shr` `rd, ra, v` | 1 | Arithmetic. A shift by 32 or more gives 0. |
+| `mul rd, ra, v` | 3 | Multiplies. |
+| `div`, `rem` `rd, ra, v` | 12 | Divides. |
+| `load`, `loadb` `rd, v` | 2 | Reads a little-endian word, or a byte, at address v. |
+| `store`, `storeb` `ra, v` | 2 | Writes one. |
+| `beq`, `bne`, `blt`, `bge` `ra, v, label` | 2 | Branches if ra is =, ≠, < or ≥ v. |
+| `jump label`, `call label`, `goto v` | 2 | Jumps. `call` leaves the next address in r15, so `goto r15` returns. |
+| `halt` | 1 | Stops. |
+
+**Budgets** nest to any depth. Each gets the deadline that it asks for, or the one around it if that's
+sooner, and its `end` has to finish by then. Otherwise, on the deadline's own cycle, the instruction
+that's under way is abandoned, every budget with that deadline is closed, and the handler of the
+outermost of them starts. A handler is ordinary code that's still inside any budgets further out. It
+doesn't return, and needs no `end` for its own budget.
+
+**A fault** stops the processor. The faults are running outside the program, an address outside memory,
+dividing by zero, a channel above 255, a slot outside its frame, and `end` or `slack` with no budget.
+
+**In assembly,** `;` starts a comment, `name:` is a label and `name = 1000` is a constant, which can use
+the names above it. Numbers are decimal or `0x` hex, and can be joined by `+` and `-`.
+
+## What's proved
+
+For every program and input:
+
+- No budget's deadline is later than one around it, and opening it changes none of those. It gets all
+  the time that it asked for and that they allow.
+- A `sleep`, `until` or `slot` ends on exactly the cycle that the table gives, wherever the clock
+  wraps, and `until` only skips its late label when the clock shows its time. A `recv` never ends
+  before the input that it reads has arrived.
+- Time never passes the deadline of an open budget. An instruction that wouldn't finish in time is
+  trapped on that cycle, and changes no register, memory, input or output. One that would finish isn't.
+- A trap closes exactly the budgets that have run out, and goes to the handler of the outermost.
+- A met budget's slack is never negative, and an expired one's is 0.
+- Every run ends, and nothing that you pass to the package can crash it, short of using up memory.
+
+The proofs about waits and traps are about a single instruction, and take its operands and cost as given.
+
+## What's only tested
+
+- That whole runs are right: decoding, costs, arithmetic, faults, the order of inputs, and the rest of
+  what a report says. Random firmware is compared with a separate model that counts every cycle.
+- That a run in pieces gives the same results as a run in one go.
+- The assembler, apart from not crashing.
+
+## Speed
+
+[bench/main.stet](bench/main.stet) gave these times on one core of a Xeon server.
+
+| Run | Instructions | Time |
+|-|-|-|
+| A sieve of primes, which never waits | 318 million | 1.0 s |
+| A day of 10 ms radio frames at 100 MHz, with 2,011 wraps | 67 million | 0.6 s |
+| 10 million inputs, out of order | 30 million | 1.5 s |
+| 10 million nested budgets that expire together | 20 million | 0.5 s, in 1 GB |
