@@ -46,8 +46,10 @@ missed, with slack 0
 | `processor.add_inputs(inputs)` | Adds inputs. It fails if one is for a cycle that's been simulated. |
 
 A `Report` has the `outputs`, the `budgets` that ended (`met`, `missed` or `discarded`), the
-`open_budgets`, the `state` (`running`, `halted` or `faulted`) and the `registers`. It holds every
-event, and firmware that never waits is run an instruction at a time, so run long stretches in pieces.
+`open_budgets`, the `state` (`running`, `halted` or `faulted`) and the `registers`.
+
+Run a long stretch in pieces. A report holds every event, and only waits are skipped, so firmware that
+spins in a loop is run an instruction at a time, all the way to `until`.
 
 [demo/](demo/main.stet) has two machines that share a radio while their clocks wrap, and is a good
 place to start. To see it, run `stet build demo/main.stet -o tmp/demo && tmp/demo`.
@@ -113,7 +115,8 @@ For every program and input:
   trapped on that cycle, and changes no register, memory, input or output. One that would finish isn't.
 - A trap closes exactly the budgets that have run out, and goes to the handler of the outermost.
 - A met budget's slack is never negative, and an expired one's is 0.
-- Every run ends, and nothing that you pass to the package can crash it, short of using up memory.
+- Every run ends, though a distant `until` can make it take very long. Nothing that you pass to the
+  package can crash it, short of using up memory.
 
 The proofs about waits and traps are about a single instruction, and take its operands and cost as given.
 

@@ -42,6 +42,12 @@ test message_for {
   ""                       => "no mistake"
   "halt\n\nfly r1"         => "line 3: there's no instruction called 'fly'"
   "add r1, r2"             => "line 1: the operands should be as in 'add rd, ra, value'"
+  "time"                   => "line 1: the operands should be as in 'time rd'"
+  "send"                   => "line 1: the operands should be as in 'send ra, value'"
+  "budget 5"               => "line 1: the operands should be as in 'budget value, label'"
+  "send 5, 0"              => "line 1: '5' isn't one of the registers r0 to r15"
+  "send radio, 0"          => "line 1: 'radio' isn't one of the registers r0 to r15"
+  "jump 65536"             => "line 1: '65536' isn't the address of an instruction"
   "halt r1"                => "line 1: the operands should be as in 'halt'"
   "r3: halt"               => "line 1: 'r3' can't be used as a name"
   "2nd = 2"                => "line 1: '2nd' can't be used as a name"

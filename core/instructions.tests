@@ -27,6 +27,16 @@ test "a refusal says which instruction is at fault" {
   expect decode(concat([halt, [0x30, 0, 2, 0, 0, 0, 0, 0]])) fails :bad_target(1)
 }
 
+fn message_for(refusal: BadProgram) -> Text { "{refusal}" }
+
+test message_for {
+  :too_long          => "the program has more than 65536 instructions"
+  :incomplete(3)     => "instruction 3 has fewer than 8 bytes"
+  :unknown_opcode(3) => "instruction 3 has an unknown opcode"
+  :bad_register(3)   => "instruction 3 writes to a register other than r1 to r15"
+  :bad_target(3)     => "instruction 3 goes to an address outside the program"
+}
+
 test "a program can be as long as a destination can reach" {
   expect decode(halt.repeat(65_536)).size == 65_536
   expect decode(halt.repeat(65_537)) fails :too_long

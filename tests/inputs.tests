@@ -56,4 +56,6 @@ test "an input for a cycle that's been simulated is refused, along with the rest
   late = input_at(100, 2)
   expect processor.add_inputs([input_at(200, 1), late]) fails LateInput { simulated: 100, .. }
   expect processor.run_until(1000).outputs.is_empty()
+  expect "{LateInput { input: late, simulated: 120 }}"
+    == "an input for cycle 100 is too late, since cycle 120 has been simulated"
 }
