@@ -26,7 +26,8 @@
   given, and one from before `start` is already waiting.
 - A `recv` with no input to come and no budget around it waits for good, and the state stays `running`.
 - If one input in a call of `add_inputs` is too late, none of them is added.
-- A `run_until` for a cycle that's already been simulated does nothing.
+- A `run_until` for a cycle that's already been simulated does nothing. One for a cycle before `start`
+  runs no instruction, and reports `start` as its cycle.
 - An instruction faults as it finishes, so a deadline that comes first traps it instead. Running
   outside the program faults at once, even on a deadline's cycle.
 - Halting or faulting leaves budgets open. They're reported with the slack that they had then.

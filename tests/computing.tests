@@ -80,3 +80,10 @@ test "a run stops at its last cycle, and the next carries on from there" {
   expect processor.run_until(3).cycle == 15
   expect stamps(processor.run_until(16)) == [16]
 }
+
+test "a run that ends before its start does nothing, and reports the start as its cycle" {
+  var processor = Processor.new(program_of("send r1, 0 | halt"), [], start: 100)
+  report = processor.run_until(each(0, 99, 100))
+  expect report.cycle == 100 and report.executed == 0 and report.state == :running
+  expect stamps(processor.run_until(200)) == [104]
+}

@@ -2,6 +2,21 @@ import punctual { Cycle, Input, LateInput, Output, Processor }
 import ./helpers { last_cycle, program_of, run, stamps }
 
 const echo = "again: recv r1, 5 | send r1, 0 | jump again"
+const lap = 1 << 32
+
+// A wrapping clock, or a count with too few bits, would take some of these for the past or for 0.
+const distances: List<Int> = [
+  1,
+  lap / 2 - 1,
+  lap / 2,
+  lap / 2 + 1,
+  3_000_000_000,
+  lap - 1,
+  lap,
+  lap + 1,
+  1 << 40,
+  1 << 60,
+]
 
 fn input_at(at: Cycle, value: u32, channel: u8 = 5) -> Input { Input { at, channel, value } }
 
@@ -31,6 +46,36 @@ test "poll sees an input from the cycle that it arrives, and leaves it unread" {
   expect report.registers[1..5] == [0, 1, 9, 0]
 }
 
+test "poll tells an input that's to come from one that has arrived, however far away it is" {
+  now = each(1 << 60, (1 << 60) + lap - 1)
+  distance = each(distances)
+  inputs = [input_at(now + distance, 1, channel: 5), input_at(now - distance, 2, channel: 6)]
+  expect run("poll r1, 5 | halt", start: now - 2, inputs: inputs).registers[1] == 0
+  expect run("poll r1, 6 | halt", start: now - 2, inputs: inputs).registers[1] == 1
+}
+
+test "inputs that are laps apart are read in order of time" {
+  first = each(distances) + 100
+  second = first + each(distances)
+  report = run(echo, inputs: [input_at(second, 2), input_at(first, 1), input_at(50, 0)])
+  expect report.outputs.map(output => output.value) == [0, 1, 2]
+  expect stamps(report) == [54, first + 4, max(second + 4, first + 12)]
+}
+
+test "every channel's inputs are put in order, and kept apart from the others" {
+  var inputs = List<Input>()
+  for at in [300, 100, 200] {
+    for channel in 0..256 {
+      inputs.push(input_at(at, u32(at * 1000 + channel), u8(channel)))
+    }
+  }
+
+  for channel in 0..256 {
+    report = run("again: recv r1, {channel} | send r1, 0 | jump again", inputs: inputs)
+    expect report.outputs.map(output => Int(output.value) - channel) == [100_000, 200_000, 300_000]
+  }
+}
+
 test "a budget is a timeout for recv, and an input that comes too late isn't lost" {
   source = "deadline 50, timeout | recv r1, 5 | halt | timeout: recv r2, 5 | halt"
   expect run(source, inputs: [input_at(50, 9)]).registers[1..3] == [9, 0]
@@ -58,4 +103,22 @@ test "an input for a cycle that's been simulated is refused, along with the rest
   expect processor.run_until(1000).outputs.is_empty()
   expect "{LateInput { input: late, simulated: 120 }}"
     == "an input for cycle 100 is too late, since cycle 120 has been simulated"
+}
+
+test "an input is too late exactly when its cycle has been simulated, however far away it is" {
+  simulated = each(1 << 60, (1 << 60) + lap - 1)
+  distance = each(distances)
+  var processor = Processor.new(program_of(echo), [])
+  _ = processor.run_until(simulated)
+  expect processor.add_inputs([input_at(simulated - distance, 1)]) fails LateInput { .. }
+  processor.add_inputs([input_at(simulated + distance, 2)])
+  expect processor.run_until(last_cycle).outputs
+    == [Output { at: simulated + distance + 4, channel: 0, value: 2 }]
+}
+
+test "asking for an earlier cycle doesn't let an input into the past" {
+  var processor = Processor.new(program_of(echo), [])
+  _ = processor.run_until(100)
+  _ = processor.run_until(10)
+  expect processor.add_inputs([input_at(50, 1)]) fails LateInput { simulated: 100, .. }
 }
