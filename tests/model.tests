@@ -1,6 +1,7 @@
 // A slow, plain processor to compare the real one with. It calls none of the package's code. It
 // reads the program's bytes itself and counts every cycle, and each budget has its own countdown,
-// which knows nothing of the budgets around it.
+// which knows nothing of the budgets around it. For runs that are too long to count, it can also
+// leap over the cycles in which nothing can happen.
 
 import punctual { Budget, Fault, Input, Outcome, Output, Report }
 
@@ -27,6 +28,29 @@ table cost(opcode: u8) -> Int {
 }
 
 pub fn run(program: [u8], inputs: [Input], until: Int, start: Int) -> Report {
+  var model = Model.new(program, inputs, start)
+  while model.report.state is :running and model.report.cycle < until { model.pass(1) }
+  model.finish()
+}
+
+// The run also ends after `max_leaps`, since firmware that spins would never reach a distant cycle.
+pub fn run_in_leaps(
+  program: [u8],
+  inputs: [Input],
+  until: Int,
+  start: Int,
+  max_leaps: Int,
+) -> Report {
+  var model = Model.new(program, inputs, start)
+  for _ in 0..max_leaps {
+    if model.report.state is not :running or model.report.cycle >= until { break }
+    model.pass(model.cycles_to_next_event(until))
+  }
+
+  model.finish()
+}
+
+fn Model.new(program: [u8], inputs: [Input], start: Int) -> Model {
   report = Report {
     outputs: [],
     budgets: [],
@@ -39,16 +63,33 @@ pub fn run(program: [u8], inputs: [Input], until: Int, start: Int) -> Report {
   }
 
   var model = Model { program: copy program, unread: copy inputs, report }
-  loop {
-    model.act()
-    if model.report.state is not :running or model.report.cycle >= until { break }
-    model.report.cycle += 1
-    model.spent += 1
-    for edit timer in model.timers { timer.left -= 1 }
-  }
+  model.act()
+  model
+}
 
-  model.report.open_budgets = List.filled_by(model.timers.size, i => model.describe(i, :open))
-  model.report
+fn Model.finish(self) -> Report {
+  Report { ..@report, open_budgets: List.filled_by(@timers.size, i => @describe(i, :open)) }
+}
+
+fn Model.pass(edit self, cycles: Int) {
+  @report.cycle += cycles
+  @spent += cycles
+  for edit timer in @timers { timer.left -= cycles }
+  @act()
+}
+
+// This errs on the short side, by stopping at every input and at every budget's own deadline.
+fn Model.cycles_to_next_event(self, until: Int) -> Int {
+  Fields { opcode, left, value, .. } = @fetch() else panic("the model has faulted")
+  waited = @spent - cost(opcode)
+  if waited < 0 { return 1 }
+
+  var distances = @timers.map(timer => timer.left) + @unread.map(input => input.at - @report.cycle)
+  distances.push(until - @report.cycle)
+  if opcode == 0x51 { distances.push(value - waited) }
+  if opcode == 0x52 { distances.push(@cycles_to(value)) }
+  if opcode == 0x53 { distances.push((value - @report.cycle).floor_mod(left)) }
+  distances.filter(distance => distance > 0).min() else panic("the run is over")
 }
 
 // Does all that happens on the current cycle.

@@ -74,6 +74,16 @@ test "skipping waits gives the same report as counting every cycle" (seed: u64) 
   }
 }
 
+// This is what lets long_runs.tests trust the model's leaps.
+test "the model gives the same report when it leaps" (seed: u64) {
+  var rng = random.new(seed)
+  for _ in 0..10 {
+    Trial { program, inputs, start, .. } = new_trial(edit rng)
+    expect model.run_in_leaps(program, inputs, start + length, start, max_leaps: length)
+      == model.run(program, inputs, start + length, start)
+  }
+}
+
 test "a run that's cut into pieces, and told of its inputs late, is the same" (seed: u64) {
   var rng = random.new(seed)
   for _ in 0..10 {
