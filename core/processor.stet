@@ -3,7 +3,7 @@
 import ./budgets { Budget, Budgets }
 import ./clock { Cycle }
 import ./datapath { Datapath, Fault, only_computes }
-import ./inbox { Inbox, Input }
+import ./inbox { Inbox, Input, has_added }
 import ./instructions { BadProgram, Instruction, max_instructions, register_count }
 
 pub data Output { at: Cycle, channel: u8, value: u32 }
@@ -64,6 +64,13 @@ pub type Processor {
 // Loads a program, whose first instruction will start on the cycle `start`.
 pub fn Processor.new(program: [u8], inputs: [Input], start: Cycle = 0) -> Processor
     fails BadProgram {
+  claim if succeeds {
+    has_added(Inbox.new(), result.inbox, inputs)
+      and result.core.now == start
+      and result.core.pc == 0
+      and result.simulated is none
+  }
+
   code = instructions.decode(program)
   var inbox = Inbox.new()
   inbox.add(inputs)
@@ -73,6 +80,10 @@ pub fn Processor.new(program: [u8], inputs: [Input], start: Cycle = 0) -> Proces
 // Adds inputs, in any order, for cycles that haven't been simulated yet. If one is too late, none
 // of them is added.
 pub fn Processor.add_inputs(edit self, inputs: [Input]) fails LateInput {
+  claim fails == (@simulated is some(simulated) and any input in inputs { input.at <= simulated })
+  claim if succeeds { has_added(old @inbox, @inbox, inputs) } else { identical(self, old self) }
+  claim identical(self, Processor { ..old self, inbox: @inbox })
+
   if @simulated is some(simulated) and inputs.first_where(it => it.at <= simulated) is some(input) {
     fail LateInput { input, simulated }
   }
@@ -92,7 +103,14 @@ pub fn Processor.run_until(edit self, last: Cycle) -> Report {
     result.cycle >= last and every budget in @budgets.stack { budget.deadline > last }
   }
 
+  // Time never goes back or passes `last`, so an input that `add_inputs` accepts is in the future.
+  claim old @core.now <= @core.now <= max(last, old @core.now)
+  claim @simulated == max(last, old @simulated else 0)
+  claim result.cycle
+    == if @state is :running { max(@simulated else 0, old @core.now) } else { @core.now }
+
   while @state is :running {
+    invariant old @core.now <= @core.now <= max(last, old @core.now)
     decreases (Int(@state is :running), max(last - @core.now, 0), @budgets.stack.size)
 
     horizon = min(last, @budgets.deadline() else last)
@@ -141,7 +159,22 @@ fn Processor.step(edit self, last: Cycle) -> Bool {
   }
 
   claim if @code.get(old @core.pc) is some(next) and @core.executed > old @core.executed {
-    has_waited(next, old self, self) and has_opened(next, old self, self)
+    has_waited(next, old self, self)
+      and has_opened(next, old self, self)
+      and has_polled(next, old self, self)
+  }
+
+  // Only a `recv` that finishes takes an input, and only the first on its channel.
+  claim every channel in 0..256 {
+    if @code.get(old @core.pc) is some(next)
+        and next.op is :recv
+        and (old @core).value(next) == channel
+        and @core.executed > old @core.executed {
+      (old @inbox).unread(channel).size > 0
+        and @inbox.unread(channel) == (old @inbox).unread(channel)[1..]
+    } else {
+      @inbox.unread(channel) == (old @inbox).unread(channel)
+    }
   }
 
   // No instruction or trap changes a budget that stays open.
@@ -283,6 +316,14 @@ spec fn has_waited(instruction: Instruction, before: Processor, after: Processor
       and after.core.registers[instruction.result] == input.value
     else => now == ready
   }
+}
+
+// A poll gives 1 if any unread input on its channel has arrived, and otherwise 0.
+spec fn has_polled(instruction: Instruction, before: Processor, after: Processor) -> Bool {
+  if instruction.op is not :poll { return true }
+  unread = before.inbox.unread(before.core.value(instruction))
+  has_arrived = any input in unread { input.at <= after.core.now }
+  after.core.registers[instruction.result] == if has_arrived { 1 } else { 0 }
 }
 
 // A new budget has the handler that was named, and the time that was asked for, unless a budget
