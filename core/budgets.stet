@@ -70,7 +70,7 @@ pub fn Budgets.close(edit self, now: Cycle, address: Size) -> Budget? {
   claim (result is none) == (old @stack).is_empty()
   claim @stack == (old @stack)[..max(old @stack.size - 1, 0)]
   claim if result is some(budget) {
-    budget.outcome == :met and budget.slack == (old @stack)[@stack.size].deadline - now
+    budget.outcome == :met and (old self).is_described(@stack.size, budget, now, address)
   }
 
   innermost = try @stack.pop()
@@ -85,6 +85,8 @@ pub fn Budgets.expire(edit self, now: Cycle, address: Size, edit ended: List<Bud
   claim @stack.size < old @stack.size and @stack == (old @stack)[..@stack.size]
   claim every depth, budget in old @stack { (depth < @stack.size) == (budget.deadline > now) }
   claim result == (old @stack)[@stack.size].handler
+  claim (old ended).is_prefix_of(ended)
+    and (old self).is_expiry(@stack.size, ended[old ended.size..], now, address)
 
   var outermost = @stack.size - 1
   while outermost > 0 and @stack[outermost - 1].deadline == now { outermost -= 1 }
@@ -100,6 +102,11 @@ pub fn Budgets.expire(edit self, now: Cycle, address: Size, edit ended: List<Bud
 }
 
 pub fn Budgets.report_open(self, now: Cycle, address: Size) -> List<Budget> {
+  claim result.size == @stack.size
+  claim every depth, budget in result {
+    budget.outcome == :open and @is_described(depth, budget, now, address)
+  }
+
   List.filled_by(@stack.size, depth => @stack[depth].report(:open, depth, now, address))
 }
 
@@ -119,5 +126,30 @@ fn OpenBudget.report(
     wanted: @wanted,
     deadline: @deadline,
     last_address,
+  }
+}
+
+// The budget is a true report of the one that's open at this depth.
+pub spec fn Budgets.is_described(self, depth: Int, budget: Budget, now: Int, address: Int) -> Bool {
+  0 <= depth < @stack.size
+    and budget.depth == depth
+    and budget.address == @stack[depth].address
+    and budget.opened == @stack[depth].opened
+    and budget.wanted == @stack[depth].wanted
+    and budget.deadline == @stack[depth].deadline
+    and budget.slack == budget.deadline - now
+    and budget.last_address == address
+}
+
+// Each budget from the depth `kept` inward is reported once, starting with the innermost. The
+// outermost of them is missed, and the others are discarded.
+pub spec fn Budgets.is_expiry(self, kept: Int, reports: [Budget], now: Int, address: Int) -> Bool {
+  reports.size == @stack.size - kept and every i, budget in reports {
+    @is_described(@stack.size - 1 - i, budget, now, address)
+      and if budget.depth == kept {
+        budget.outcome is :missed
+      } else {
+        budget.outcome is :discarded
+      }
   }
 }

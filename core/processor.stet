@@ -177,6 +177,15 @@ fn Processor.step(edit self, last: Cycle) -> Bool {
     }
   }
 
+  // Apart from a trap, only an `end` closes a budget, and only `budget` or `deadline` opens one.
+  claim if @code.get(old @core.pc) is some(next) and @core.executed > old @core.executed {
+    has_closed(next, old self, self)
+  }
+
+  claim if @state is :faulted(_) {
+    @budgets.stack == old @budgets.stack and @ended == old @ended
+  }
+
   // No instruction or trap changes a budget that stays open.
   claim every depth in 0..min(@budgets.stack.size, old @budgets.stack.size) {
     @budgets.stack[depth] == (old @budgets.stack)[depth]
@@ -279,8 +288,8 @@ spec fn is_honest(budget: Budget) -> Bool {
   if budget.outcome is :met { budget.slack >= 0 } else { budget.slack == 0 }
 }
 
-// The outermost budget that has run out is handled on that cycle, the ones inside it are gone, and
-// the instruction that was under way has done nothing.
+// The outermost budget that has run out is handled on that cycle, the ones inside it are
+// discarded, and the instruction that was under way has done nothing.
 spec fn has_trapped(before: Processor, after: Processor, deadline: Int) -> Bool {
   kept = after.budgets.stack.size
   kept < before.budgets.stack.size
@@ -288,6 +297,8 @@ spec fn has_trapped(before: Processor, after: Processor, deadline: Int) -> Bool 
     and (every depth, budget in before.budgets.stack {
       (depth < kept) == (budget.deadline > deadline)
     })
+    and before.ended.is_prefix_of(after.ended)
+    and before.budgets.is_expiry(kept, after.ended[before.ended.size..], deadline, before.core.pc)
     and after.core.now == deadline
     and after.core.pc == before.budgets.stack[kept].handler
     and after.core.registers == before.core.registers
@@ -329,14 +340,31 @@ spec fn has_polled(instruction: Instruction, before: Processor, after: Processor
 // A new budget has the handler that was named, and the time that was asked for, unless a budget
 // around it ends sooner.
 spec fn has_opened(instruction: Instruction, before: Processor, after: Processor) -> Bool {
-  if instruction.op is not :budget | :deadline { return true }
+  depth = before.budgets.stack.size
+  if instruction.op is not :budget | :deadline { return after.budgets.stack.size <= depth }
   value = Int(before.core.value(instruction))
   now = after.core.now
   ahead = (value - now).floor_mod(clock.lap)
   asked = now
     + if instruction.op is :budget { value } else if ahead < clock.lap / 2 { ahead } else { 0 }
-  depth = before.budgets.stack.size
   after.budgets.stack.size == depth + 1
+    and after.budgets.stack[depth].address == before.core.pc
+    and after.budgets.stack[depth].opened == now
+    and max(after.budgets.stack[depth].wanted, now) == asked
     and after.budgets.stack[depth].handler == instruction.target
     and after.budgets.stack[depth].deadline == min(asked, before.budgets.deadline() else asked)
+}
+
+// An `end` reports the innermost budget as met, and no other instruction closes or reports one.
+spec fn has_closed(instruction: Instruction, before: Processor, after: Processor) -> Bool {
+  depth = before.budgets.stack.size
+  if instruction.op is not :end {
+    return after.budgets.stack.size >= depth and after.ended == before.ended
+  }
+
+  after.budgets.stack.size == depth - 1
+    and after.ended.last() is some(budget)
+    and after.ended == before.ended + [budget]
+    and budget.outcome is :met
+    and before.budgets.is_described(depth - 1, budget, after.core.now, before.core.pc)
 }
