@@ -12,6 +12,7 @@ import ./core/clock
 import ./core/datapath
 import ./core/inbox
 import ./core/instructions
+import ./core/nesting
 import ./core/processor
 
 pub type BadAssembly = assembler.BadAssembly
@@ -35,6 +36,12 @@ pub fn assemble(source: Str) -> List<u8> fails BadAssembly { assembler.assemble(
 // The inputs can be in any order.
 pub fn run(program: [u8], inputs: [Input], until: Cycle, start: Cycle = 0) -> Report
     fails BadProgram {
+  claim if succeeds {
+    nesting.never_extends(result.all_budgets())
+      and nesting.outermost_is_missed(result.all_budgets())
+      and nesting.are_distinct(result.all_budgets())
+  }
+
   var machine = Processor.new(program, inputs, start)
   machine.run_until(until)
 }

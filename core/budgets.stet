@@ -36,6 +36,10 @@ pub type Budgets { pub readonly stack: List<OpenBudget> = [] }
   claim every inner in 0..@stack.size {
     every outer in 0..inner { @stack[inner].deadline <= @stack[outer].deadline }
   }
+  claim every inner in 0..@stack.size {
+    every outer in 0..inner { @stack[outer].opened < @stack[inner].opened }
+  }
+  claim every budget in @stack { budget.deadline <= max(budget.wanted, budget.opened) }
 
 pub fn Budgets.new() -> Budgets { Budgets {} }
 
@@ -53,6 +57,7 @@ pub fn Budgets.deadline(self) -> Upcoming? {
 // Opens a budget inside all the others. If the deadline that it wants has passed, it expires now.
 pub fn Budgets.open(edit self, address: Size, handler: u16, now: Cycle, wanted: Int) {
   require wanted <= now + clock.lap
+  proved require every budget in @stack { budget.opened < now }
 
   // The budgets around it are left as they were, and it gets all the time that they allow.
   spec asked = max(wanted, now)

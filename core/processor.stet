@@ -5,6 +5,7 @@ import ./clock { Cycle }
 import ./datapath { Datapath, Fault, only_computes }
 import ./inbox { Inbox, Input, has_added }
 import ./instructions { BadProgram, Instruction, max_instructions, register_count }
+import ./nesting { are_distinct, is_well_nested, never_extends, outermost_is_missed }
 
 pub data Output { at: Cycle, channel: u8, value: u32 }
 
@@ -31,6 +32,9 @@ pub data Report {
   executed: Int,
   registers: [u32; register_count],
 }
+
+// The budgets that ended or are still open, in the order that they did or will end.
+pub spec fn Report.all_budgets(self) -> [Budget] { @budgets + @open_budgets.reversed() }
 
 // An input whose cycle has been simulated without it.
 pub data LateInput { input: Input, simulated: Cycle }
@@ -59,6 +63,7 @@ pub type Processor {
   // Time never passes the deadline of a budget that's open.
   claim every budget in @budgets.stack { @core.now <= budget.deadline < @core.now + clock.lap }
   claim every budget in @ended { is_honest(budget) }
+  claim is_well_nested(@ended, @budgets.stack) and @were_opened_before(@core.now + 1)
   claim @code.size <= max_instructions and @core.executed <= @core.now
 
 // Loads a program, whose first instruction will start on the cycle `start`.
@@ -96,6 +101,9 @@ pub fn Processor.add_inputs(edit self, inputs: [Input]) fails LateInput {
 pub fn Processor.run_until(edit self, last: Cycle) -> Report {
   claim terminates
   claim every budget in result.budgets { is_honest(budget) }
+  claim never_extends(result.all_budgets())
+  claim outermost_is_missed(result.all_budgets())
+  claim are_distinct(result.all_budgets())
 
   // A run doesn't end early, or put off a trap that's due.
   claim result.state == @state
@@ -238,6 +246,7 @@ fn Processor.finish_cycle(self, instruction: Instruction) -> Int {
 // Does what an instruction does as it finishes, and returns the address of the next one.
 fn Processor.take_effect(edit self, instruction: Instruction) -> Size fails Fault {
   proved require not only_computes(instruction.op) and @core.pc < max_instructions
+  proved require @were_opened_before(@core.now)
   proved require if instruction.op is :recv and u8.of(@core.value(instruction)) is some(channel) {
     @inbox.next(channel) is not none
   }
@@ -282,6 +291,11 @@ fn Processor.take_effect(edit self, instruction: Instruction) -> Size fails Faul
 }
 
 // The claims above are written in terms of these definitions, which are never compiled.
+
+spec fn Processor.were_opened_before(self, cycle: Int) -> Bool {
+  (every budget in @budgets.stack { budget.opened < cycle })
+    and every budget in @ended { budget.opened < cycle }
+}
 
 // No budget ends after its deadline, and one that expires does so on that very cycle.
 spec fn is_honest(budget: Budget) -> Bool {
