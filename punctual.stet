@@ -14,6 +14,7 @@ import ./core/inbox
 import ./core/instructions
 import ./core/nesting
 import ./core/processor
+import ./core/trace { Trace }
 
 pub type BadAssembly = assembler.BadAssembly
 pub type BadProgram = instructions.BadProgram
@@ -40,6 +41,15 @@ pub fn run(program: [u8], inputs: [Input], until: Cycle, start: Cycle = 0) -> Re
     nesting.never_extends(result.all_budgets())
       and nesting.outermost_is_missed(result.all_budgets())
       and nesting.are_distinct(result.all_budgets())
+  }
+
+  claim if succeeds and instructions.decode(program) returns code {
+    any history: Trace {
+      history.start.now == start
+        and history.start.pc == 0
+        and history.is_run_of(code)
+        and result.outputs == history.sent()
+    }
   }
 
   var machine = Processor.new(program, inputs, start)

@@ -2,6 +2,7 @@
 
 import ./clock { Cycle }
 import ./instructions { Instruction, Op, max_instructions, register_count }
+import ./trace { Position, Step, Trace }
 
 const memory_size = 1 << 16
 const link_register = 15
@@ -24,6 +25,19 @@ pub data Datapath {
   memory: Box<[u8; memory_size]> = Box.of([0; memory_size]),
 }
 
+pub spec fn Datapath.position(self) -> Position {
+  Position { now: @now, pc: @pc, registers: @registers }
+}
+
+// The trace has come as far as the datapath. An instruction that faults takes time, but isn't in
+// it.
+pub spec fn Datapath.is_traced(self, trace: Trace, has_faulted: Bool) -> Bool {
+  end = trace.end()
+  end.pc == @pc
+    and end.registers == @registers
+    and if has_faulted { end.now <= @now } else { end.now == @now }
+}
+
 pub fn Datapath.left(self, instruction: Instruction) -> u32 { @registers[instruction.left] }
 
 pub fn Datapath.value(self, instruction: Instruction) -> u32 {
@@ -32,8 +46,16 @@ pub fn Datapath.value(self, instruction: Instruction) -> u32 {
 
 // Runs instructions until one faults, would finish after the horizon, or needs the clock, a budget
 // or a channel. The pc is left at that instruction.
-pub fn Datapath.compute(edit self, code: [Instruction], horizon: Cycle) fails Fault {
+pub fn Datapath.compute(
+  edit self,
+  code: [Instruction],
+  horizon: Cycle,
+  edit trace: ProofOnly<Trace>,
+) fails Fault {
   require code.size <= max_instructions, @executed <= @now
+  proved require trace.is_run_of(code) and @is_traced(trace, false)
+
+  claim trace.is_run_of(code) and @is_traced(trace, fails) and trace.has_same_events(old trace)
 
   // Time only moves forward, and never past the horizon.
   claim old @now <= @now <= max(horizon, old @now) and @executed <= @now
@@ -44,8 +66,12 @@ pub fn Datapath.compute(edit self, code: [Instruction], horizon: Cycle) fails Fa
   }
 
   while code.get(@pc) is some(instruction) {
+    invariant trace.is_run_of(code)
+      and @is_traced(trace, false)
+      and trace.has_same_events(old trace)
     decreases horizon - @now
 
+    spec from = @position()
     finish = @now + instruction.op.cost
     if finish > horizon { break }
 
@@ -57,6 +83,7 @@ pub fn Datapath.compute(edit self, code: [Instruction], horizon: Cycle) fails Fa
     @pc = next else break
     @now = finish
     @executed += 1
+    trace = proof_only(trace.then(Step { instruction, from, to: @position() }))
   }
 }
 

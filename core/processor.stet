@@ -6,6 +6,7 @@ import ./datapath { Datapath, Fault, only_computes }
 import ./inbox { Inbox, Input, has_added }
 import ./instructions { BadProgram, Instruction, max_instructions, register_count }
 import ./nesting { are_distinct, is_well_nested, never_extends, outermost_is_missed }
+import ./trace { Step, Trace }
 
 pub data Output { at: Cycle, channel: u8, value: u32 }
 
@@ -59,6 +60,9 @@ pub type Processor {
   // These are kept for the next report.
   outputs: List<Output> = [],
   ended: List<Budget> = [],
+
+  // What the latest call of `run_until` did.
+  trace: ProofOnly<Trace>,
 }
   // Time never passes the deadline of a budget that's open.
   claim every budget in @budgets.stack { @core.now <= budget.deadline < @core.now + clock.lap }
@@ -74,12 +78,14 @@ pub fn Processor.new(program: [u8], inputs: [Input], start: Cycle = 0) -> Proces
       and result.core.now == start
       and result.core.pc == 0
       and result.simulated is none
+      and result.outputs.is_empty()
   }
 
   code = instructions.decode(program)
   var inbox = Inbox.new()
   inbox.add(inputs)
-  Processor { code, core: Datapath { now: start }, inbox }
+  core = Datapath { now: start }
+  Processor { code, trace: proof_only(Trace { start: core.position() }), core, inbox }
 }
 
 // Adds inputs, in any order, for cycles that haven't been simulated yet. If one is too late, none
@@ -117,17 +123,30 @@ pub fn Processor.run_until(edit self, last: Cycle) -> Report {
   claim result.cycle
     == if @state is :running { max(@simulated else 0, old @core.now) } else { @core.now }
 
+  // The run is an unbroken series of steps, each of which took exactly its time, and it reports
+  // just what they sent.
+  claim @trace.start == (old @core).position() and @trace.is_run_of(@code)
+  claim @core.is_traced(@trace, @state is :faulted(_))
+  claim result.outputs == old @outputs + @trace.sent() and @outputs.is_empty()
+
+  @trace = proof_only(Trace { start: @core.position() })
   while @state is :running {
+    invariant @trace.start == (old @core).position() and @trace.is_run_of(@code)
+    invariant @core.is_traced(@trace, @state is :faulted(_))
+    invariant @outputs == old @outputs + @trace.sent()
     invariant old @core.now <= @core.now <= max(last, old @core.now)
     decreases (Int(@state is :running), max(last - @core.now, 0), @budgets.stack.size)
 
     horizon = min(last, @budgets.deadline() else last)
-    @core.compute(@code, horizon) catch fault {
+    @core.compute(@code, horizon, edit @trace) catch fault {
       @state = :faulted(fault)
       break
     }
 
+    spec before = self
     if not @step(last) { break }
+    @trace =
+      proof_only(if step_between(before, self) is some(step) { @trace.then(step) } else { @trace })
   }
 
   simulated = max(last, @simulated else 0)
@@ -167,10 +186,10 @@ fn Processor.step(edit self, last: Cycle) -> Bool {
   }
 
   claim if @code.get(old @core.pc) is some(next) and @core.executed > old @core.executed {
-    has_waited(next, old self, self)
-      and has_opened(next, old self, self)
-      and has_polled(next, old self, self)
+    has_opened(next, old self, self) and has_polled(next, old self, self)
   }
+
+  claim if result and step_between(old self, self) is some(step) { step.is_right(@code) }
 
   // Only a `recv` that finishes takes an input, and only the first on its channel.
   claim every channel in 0..256 {
@@ -322,24 +341,17 @@ spec fn has_trapped(before: Processor, after: Processor, deadline: Int) -> Bool 
     and after.state == before.state
 }
 
-// What firmware can count on when an instruction that waits has finished.
-spec fn has_waited(instruction: Instruction, before: Processor, after: Processor) -> Bool {
-  value = Int(before.core.value(instruction))
-  period = Int(before.core.left(instruction))
-  ready = before.core.now + instruction.op.cost
-  now = after.core.now
-  ahead = (value - ready).floor_mod(clock.lap)
-  match instruction.op {
-    :sleep => now == ready + value
-    :until if ahead < clock.lap / 2 =>
-      now == ready + ahead and now % clock.lap == value and after.core.pc == before.core.pc + 1
-    :until => now == ready and after.core.pc == instruction.target
-    :slot => period > 0 and now % period == value and ready <= now < ready + period
-    :recv => value < 256
-      and before.inbox.next(u8(value)) is some(input)
-      and now == max(ready, input.at)
-      and after.core.registers[instruction.result] == input.value
-    else => now == ready
+// Describes what a call of `step` did, going only by the processor before and after it.
+spec fn step_between(before: Processor, after: Processor) -> Step? {
+  if after.state is :faulted(_) { return none }
+  instruction = try before.code.get(before.core.pc)
+  Step {
+    instruction,
+    from: before.core.position(),
+    to: after.core.position(),
+    is_trapped: after.core.executed == before.core.executed,
+    input: before.inbox.unread(before.core.value(instruction)).first(),
+    sent: after.outputs[min(before.outputs.size, after.outputs.size)..],
   }
 }
 

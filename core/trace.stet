@@ -1,0 +1,114 @@
+// A record of every instruction that a run finishes or abandons, so that claims can be about a
+// whole run. Only proofs see it, and it takes no time or memory.
+
+import ./clock { Cycle }
+import ./inbox { Input }
+import ./instructions { Instruction, register_count }
+import ./processor { Output }
+
+// Where the processor is between two instructions.
+pub data Position { now: Cycle, pc: Size, registers: [u32; register_count] }
+
+pub spec data Step {
+  instruction: Instruction,
+  from: Position,
+  to: Position,
+
+  // Whether a trap abandoned the instruction. One that faults isn't a step.
+  is_trapped: Bool = false,
+
+  // The first unread input on the channel that its value names, and what it sent.
+  input: Input? = none,
+  sent: List<Output> = [],
+}
+
+pub spec data Trace { start: Position, steps: List<Step> = [] }
+
+pub spec fn Trace.then(self, step: Step) -> Trace {
+  Trace { start: @start, steps: @steps + [step] }
+}
+
+// Where the first `count` steps left the processor.
+pub spec fn Trace.position(self, count: Int) -> Position {
+  if 0 < count <= @steps.size { @steps[count - 1].to } else { @start }
+}
+
+pub spec fn Trace.end(self) -> Position { @position(@steps.size) }
+
+pub spec fn Trace.sent(self) -> [Output] { @steps.flat_map(step => step.sent) }
+
+// Whatever steps one of them has that the other hasn't only computed.
+pub spec fn Trace.has_same_events(self, other: Trace) -> Bool {
+  @start == other.start and @sent() == other.sent()
+}
+
+// Each step starts where and when the one before it ended, and follows the rules below.
+pub spec fn Trace.is_run_of(self, code: [Instruction]) -> Bool {
+  every i, step in @steps { step.from == @position(i) and step.is_right(code) }
+}
+
+pub spec fn Step.is_right(self, code: [Instruction]) -> Bool {
+  code.get(@from.pc) == @instruction
+    and @from.now <= @to.now
+    and (@is_trapped or @has_waited())
+    and @has_sent()
+}
+
+spec fn Step.left(self) -> Int { @from.registers[@instruction.left] }
+
+spec fn Step.value(self) -> Int {
+  (Int(@from.registers[@instruction.right]) + @instruction.constant) % clock.lap
+}
+
+// When an instruction finishes, and what firmware can count on then.
+pub spec fn Step.has_waited(self) -> Bool {
+  value = @value()
+  period = @left()
+  ready = @from.now + @instruction.op.cost
+  now = @to.now
+  ahead = (value - ready).floor_mod(clock.lap)
+  match @instruction.op {
+    :sleep => now == ready + value
+    :until if ahead < clock.lap / 2 =>
+      now == ready + ahead and now % clock.lap == value and @to.pc == @from.pc + 1
+    :until => now == ready and @to.pc == @instruction.target
+    :slot => period > 0 and now % period == value and ready <= now < ready + period
+    :recv => value < 256
+      and @input is some(input)
+      and now == max(ready, input.at)
+      and @to.registers[@instruction.result] == input.value
+    else => now == ready
+  }
+}
+
+// Only a `send` that finishes sends anything, and that's stamped with the cycle on which it does.
+spec fn Step.has_sent(self) -> Bool {
+  if @is_trapped or @instruction.op is not :send { return @sent.is_empty() }
+  @sent is [output]
+    and output.at == @to.now
+    and output.channel == @value()
+    and output.value == @left()
+}
+
+// Whatever comes after a wait starts, and so sends, no sooner than the wait's own cycle. Here
+// that's a full count of cycles, so it can't be met a lap early.
+pub proof fn nothing_runs_early(trace: Trace, code: [Instruction], first: Int, later: Int) {
+  require trace.is_run_of(code), 0 <= first < later < trace.steps.size
+  require not trace.steps[first].is_trapped
+
+  spec wait = trace.steps[first]
+  spec step = trace.steps[later]
+  claim if wait.instruction.op is :sleep { step.from.now > wait.from.now + wait.value() }
+  claim wait.has_waited() and step.from.now >= wait.to.now
+  claim every output in step.sent { output.at >= wait.to.now }
+
+  time_goes_forward(trace, code, first, later)
+}
+
+proof fn time_goes_forward(trace: Trace, code: [Instruction], first: Int, later: Int) {
+  require trace.is_run_of(code), 0 <= first < later < trace.steps.size
+  decreases later
+  claim trace.steps[first].to.now <= trace.steps[later].from.now
+
+  if later > first + 1 { time_goes_forward(trace, code, first, later - 1) }
+}
