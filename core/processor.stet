@@ -1,7 +1,7 @@
 // The processor as a whole: when each instruction finishes, and what it does then.
 
 import ./budgets { Budget, Budgets }
-import ./clock { Cycle }
+import ./clock { Cycle, Upcoming }
 import ./datapath { Datapath, Fault, only_computes }
 import ./inbox { Inbox, Input, has_added }
 import ./instructions { BadProgram, Instruction, max_instructions, register_count }
@@ -111,8 +111,9 @@ pub fn Processor.run_until(edit self, last: Cycle) -> Report {
   claim outermost_is_missed(result.all_budgets())
   claim are_distinct(result.all_budgets())
 
-  // A run doesn't end early, or put off a trap that's due.
+  // A run doesn't end early, or put off an instruction or a trap that's due.
   claim result.state == @state
+  claim if @state is :running { @under_way() is some(step) and not step.is_due_by(last) }
   claim if @state is :running {
     result.cycle >= last and every budget in @budgets.stack { budget.deadline > last }
   }
@@ -250,6 +251,8 @@ fn Processor.step(edit self, last: Cycle) -> Bool {
 // Returns the cycle on which an instruction that starts now will finish, including any wait. Time
 // jumps straight there, so a long wait is no more work than a short one.
 fn Processor.finish_cycle(self, instruction: Instruction) -> Int {
+  claim every cycle: Upcoming { (result <= cycle) == @attempt(instruction).is_due_by(cycle) }
+
   ready = @core.now + instruction.op.cost
   left = @core.left(instruction)
   value = @core.value(instruction)
@@ -341,16 +344,21 @@ spec fn has_trapped(before: Processor, after: Processor, deadline: Int) -> Bool 
     and after.state == before.state
 }
 
+// An instruction that starts now, and has done nothing yet.
+spec fn Processor.attempt(self, instruction: Instruction) -> Step {
+  input = @inbox.unread(@core.value(instruction)).first()
+  Step { instruction, from: @core.position(), to: @core.position(), input }
+}
+
+spec fn Processor.under_way(self) -> Step? { @attempt(try @code.get(@core.pc)) }
+
 // Describes what a call of `step` did, going only by the processor before and after it.
 spec fn step_between(before: Processor, after: Processor) -> Step? {
   if after.state is :faulted(_) { return none }
-  instruction = try before.code.get(before.core.pc)
   Step {
-    instruction,
-    from: before.core.position(),
+    ..try before.under_way(),
     to: after.core.position(),
     is_trapped: after.core.executed == before.core.executed,
-    input: before.inbox.unread(before.core.value(instruction)).first(),
     sent: after.outputs[min(before.outputs.size, after.outputs.size)..],
   }
 }

@@ -50,7 +50,7 @@ pub spec fn Trace.is_run_of(self, code: [Instruction]) -> Bool {
 pub spec fn Step.is_right(self, code: [Instruction]) -> Bool {
   code.get(@from.pc) == @instruction
     and @from.now <= @to.now
-    and (@is_trapped or @has_waited())
+    and if @is_trapped { not @is_due_by(@to.now) } else { @has_waited() }
     and @has_sent()
 }
 
@@ -78,6 +78,20 @@ pub spec fn Step.has_waited(self) -> Bool {
       and now == max(ready, input.at)
       and @to.registers[@instruction.result] == input.value
     else => now == ready
+  }
+}
+
+// Whether the instruction can finish by this cycle, if nothing traps it.
+pub spec fn Step.is_due_by(self, cycle: Int) -> Bool {
+  value = @value()
+  ready = @from.now + @instruction.op.cost
+  ahead = (value - ready).floor_mod(clock.lap)
+  ready <= cycle and match @instruction.op {
+    :sleep => ready + value <= cycle
+    :until if ahead < clock.lap / 2 => ready + ahead <= cycle
+    :slot if value < @left() => ready + (value - ready).floor_mod(@left()) <= cycle
+    :recv if value < 256 => @input is some(input) and input.at <= cycle
+    else => true
   }
 }
 
