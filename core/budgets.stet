@@ -92,11 +92,20 @@ pub fn Budgets.expire(edit self, now: Cycle, address: Size, edit ended: List<Bud
   claim result == (old @stack)[@stack.size].handler
   claim (old ended).is_prefix_of(ended)
     and (old self).is_expiry(@stack.size, ended[old ended.size..], now, address)
+  claim every opening: Opening {
+    @count(ended, opening) == (old self).count(old ended, opening)
+  }
 
   var outermost = @stack.size - 1
   while outermost > 0 and @stack[outermost - 1].deadline == now { outermost -= 1 }
 
   for depth in reverse outermost..@stack.size {
+    invariant every opening: Opening {
+      ended.count(it => it.opening() == opening)
+        == (old ended).count(it => it.opening() == opening)
+          + @stack[depth..].count(it => it.opening() == opening)
+    }
+
     outcome: Outcome = if depth == outermost { :missed } else { :discarded }
     ended.push(@stack[depth].report(outcome, depth, now, address))
   }
@@ -107,10 +116,7 @@ pub fn Budgets.expire(edit self, now: Cycle, address: Size, edit ended: List<Bud
 }
 
 pub fn Budgets.report_open(self, now: Cycle, address: Size) -> List<Budget> {
-  claim result.size == @stack.size
-  claim every depth, budget in result {
-    budget.outcome == :open and @is_described(depth, budget, now, address)
-  }
+  claim @is_snapshot(result, now, address)
 
   List.filled_by(@stack.size, depth => @stack[depth].report(:open, depth, now, address))
 }
@@ -157,4 +163,27 @@ pub spec fn Budgets.is_expiry(self, kept: Int, reports: [Budget], now: Int, addr
         budget.outcome is :discarded
       }
   }
+}
+
+// Each open budget is reported once, starting with the outermost.
+pub spec fn Budgets.is_snapshot(self, reports: [Budget], now: Int, address: Int) -> Bool {
+  reports.size == @stack.size and every depth, budget in reports {
+    budget.outcome is :open and @is_described(depth, budget, now, address)
+  }
+}
+
+// Where and when a budget was opened, and the deadline that it asked for.
+pub spec data Opening { address: Int, opened: Int, wanted: Int }
+
+spec fn Budget.opening(self) -> Opening {
+  Opening { address: @address, opened: @opened, wanted: @wanted }
+}
+
+spec fn OpenBudget.opening(self) -> Opening {
+  Opening { address: @address, opened: @opened, wanted: @wanted }
+}
+
+// How many budgets, of these and of those that have ended, were opened in this way.
+pub spec fn Budgets.count(self, ended: [Budget], opening: Opening) -> Int {
+  ended.count(it => it.opening() == opening) + @stack.count(it => it.opening() == opening)
 }

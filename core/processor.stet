@@ -1,6 +1,6 @@
 // The processor as a whole: when each instruction finishes, and what it does then.
 
-import ./budgets { Budget, Budgets }
+import ./budgets { Budget, Budgets, Opening }
 import ./clock { Cycle, Upcoming }
 import ./datapath { Datapath, Fault, only_computes }
 import ./inbox { Inbox, Input, has_added }
@@ -67,6 +67,7 @@ pub type Processor {
   // Time never passes the deadline of a budget that's open.
   claim every budget in @budgets.stack { @core.now <= budget.deadline < @core.now + clock.lap }
   claim every budget in @ended { is_honest(budget) }
+  claim every budget in @budgets.stack { @code.get(budget.address)?.target == budget.handler }
   claim is_well_nested(@ended, @budgets.stack) and @were_opened_before(@core.now + 1)
   claim @code.size <= max_instructions and @core.executed <= @core.now
 
@@ -79,6 +80,8 @@ pub fn Processor.new(program: [u8], inputs: [Input], start: Cycle = 0) -> Proces
       and result.core.pc == 0
       and result.simulated is none
       and result.outputs.is_empty()
+      and result.ended.is_empty()
+      and result.budgets.stack.is_empty()
   }
 
   code = instructions.decode(program)
@@ -113,10 +116,7 @@ pub fn Processor.run_until(edit self, last: Cycle) -> Report {
 
   // A run doesn't end early, or put off an instruction or a trap that's due.
   claim result.state == @state
-  claim if @state is :running { @under_way() is some(step) and not step.is_due_by(last) }
-  claim if @state is :running {
-    result.cycle >= last and every budget in @budgets.stack { budget.deadline > last }
-  }
+  claim if @state is :running { result.cycle >= last and @has_nothing_due(last) }
 
   // Time never goes back or passes `last`, so an input that `add_inputs` accepts is in the future.
   claim old @core.now <= @core.now <= max(last, old @core.now)
@@ -124,32 +124,12 @@ pub fn Processor.run_until(edit self, last: Cycle) -> Report {
   claim result.cycle
     == if @state is :running { max(@simulated else 0, old @core.now) } else { @core.now }
 
-  // The run is an unbroken series of steps, each of which took exactly its time, and it reports
-  // just what they sent.
-  claim @trace.start == (old @core).position() and @trace.is_run_of(@code)
-  claim @core.is_traced(@trace, @state is :faulted(_))
-  claim result.outputs == old @outputs + @trace.sent() and @outputs.is_empty()
+  // The report has just what the run's steps sent and closed, and the budgets that are left.
+  claim is_explained(old self, self, @trace, result.outputs, result.budgets)
+  claim @outputs.is_empty() and @ended.is_empty()
+  claim @budgets.is_snapshot(result.open_budgets, result.cycle, @core.pc)
 
-  @trace = proof_only(Trace { start: @core.position() })
-  while @state is :running {
-    invariant @trace.start == (old @core).position() and @trace.is_run_of(@code)
-    invariant @core.is_traced(@trace, @state is :faulted(_))
-    invariant @outputs == old @outputs + @trace.sent()
-    invariant old @core.now <= @core.now <= max(last, old @core.now)
-    decreases (Int(@state is :running), max(last - @core.now, 0), @budgets.stack.size)
-
-    horizon = min(last, @budgets.deadline() else last)
-    @core.compute(@code, horizon, edit @trace) catch fault {
-      @state = :faulted(fault)
-      break
-    }
-
-    spec before = self
-    if not @step(last) { break }
-    @trace =
-      proof_only(if step_between(before, self) is some(step) { @trace.then(step) } else { @trace })
-  }
-
+  @simulate(last)
   simulated = max(last, @simulated else 0)
   @simulated = simulated
   cycle = if @state is :running { max(simulated, @core.now) } else { @core.now }
@@ -162,6 +142,32 @@ pub fn Processor.run_until(edit self, last: Cycle) -> Report {
     address: @core.pc,
     executed: @core.executed,
     registers: @core.registers,
+  }
+}
+
+fn Processor.simulate(edit self, last: Cycle) {
+  claim terminates
+  claim old @core.now <= @core.now <= max(last, old @core.now)
+  claim if @state is :running { @has_nothing_due(last) }
+  claim is_explained(old self, self, @trace, @outputs, @ended)
+
+  @trace = proof_only(Trace { start: @core.position() })
+  while @state is :running {
+    invariant old @core.now <= @core.now <= max(last, old @core.now)
+    invariant is_explained(old self, self, @trace, @outputs, @ended)
+    decreases (Int(@state is :running), max(last - @core.now, 0), @budgets.stack.size)
+
+    horizon = min(last, @budgets.deadline() else last)
+    @core.compute(@code, horizon, edit @trace) catch fault {
+      @state = :faulted(fault)
+      break
+    }
+
+    spec before = self
+    prove is_explained(old self, self, @trace, @outputs, @ended)
+    if not @step(last) { break }
+    proof step_is_explained(old self, before, self)
+    @trace = proof_only(extended_trace(before, self))
   }
 }
 
@@ -190,7 +196,7 @@ fn Processor.step(edit self, last: Cycle) -> Bool {
     has_opened(next, old self, self) and has_polled(next, old self, self)
   }
 
-  claim if result and step_between(old self, self) is some(step) { step.is_right(@code) }
+  claim if result { is_one_step(old self, self) } else { identical(self, old self) }
 
   // Only a `recv` that finishes takes an input, and only the first on its channel.
   claim every channel in 0..256 {
@@ -268,7 +274,7 @@ fn Processor.finish_cycle(self, instruction: Instruction) -> Int {
 // Does what an instruction does as it finishes, and returns the address of the next one.
 fn Processor.take_effect(edit self, instruction: Instruction) -> Size fails Fault {
   proved require not only_computes(instruction.op) and @core.pc < max_instructions
-  proved require @were_opened_before(@core.now)
+  proved require @were_opened_before(@core.now) and @code.get(@core.pc) == instruction
   proved require if instruction.op is :recv and u8.of(@core.value(instruction)) is some(channel) {
     @inbox.next(channel) is not none
   }
@@ -344,6 +350,62 @@ spec fn has_trapped(before: Processor, after: Processor, deadline: Int) -> Bool 
     and after.state == before.state
 }
 
+spec fn Processor.has_nothing_due(self, last: Int) -> Bool {
+  (every budget in @budgets.stack { budget.deadline > last })
+    and @under_way() is some(step)
+    and not step.is_due_by(last)
+}
+
+// The trace leads from one processor to the other, and accounts for each output and each budget.
+spec fn is_explained(
+  start: Processor,
+  end: Processor,
+  trace: Trace,
+  outputs: [Output],
+  ended: [Budget],
+) -> Bool {
+  trace.start == start.core.position()
+    and trace.is_run_of(end.code)
+    and end.core.is_traced(trace, end.state is :faulted(_))
+    and outputs == start.outputs + trace.sent()
+    and ended == start.ended + trace.closed()
+    and every opening: Opening {
+      end.budgets.count(ended, opening)
+        == start.budgets.count(start.ended, opening) + trace.count_opened(opening)
+    }
+}
+
+// The same, for one call of `step`. An instruction that faults only takes time.
+spec fn is_one_step(before: Processor, after: Processor) -> Bool {
+  opaque
+  step = step_between(before, after)
+    else return after.state is :faulted(_)
+      and after.core.now >= before.core.now
+      and after.core.pc == before.core.pc
+      and after.core.registers == before.core.registers
+      and after.outputs == before.outputs
+      and after.ended == before.ended
+      and after.budgets.stack == before.budgets.stack
+
+  step.is_right(before.code)
+    and after.outputs == before.outputs + step.sent
+    and after.ended == before.ended + step.closed
+    and every opening: Opening {
+      after.budgets.count(after.ended, opening)
+        == before.budgets.count(before.ended, opening) + Int(step.opening() == opening)
+    }
+}
+
+spec fn extended_trace(before: Processor, after: Processor) -> Trace {
+  if step_between(before, after) is some(step) { before.trace.then(step) } else { before.trace }
+}
+
+proof fn step_is_explained(start: Processor, before: Processor, after: Processor) {
+  require before.state is :running, before.code == after.code, is_one_step(before, after)
+  require is_explained(start, before, before.trace, before.outputs, before.ended)
+  claim is_explained(start, after, extended_trace(before, after), after.outputs, after.ended)
+}
+
 // An instruction that starts now, and has done nothing yet.
 spec fn Processor.attempt(self, instruction: Instruction) -> Step {
   input = @inbox.unread(@core.value(instruction)).first()
@@ -360,6 +422,7 @@ spec fn step_between(before: Processor, after: Processor) -> Step? {
     to: after.core.position(),
     is_trapped: after.core.executed == before.core.executed,
     sent: after.outputs[min(before.outputs.size, after.outputs.size)..],
+    closed: after.ended[min(before.ended.size, after.ended.size)..],
   }
 }
 

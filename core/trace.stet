@@ -1,6 +1,7 @@
 // A record of every instruction that a run finishes or abandons, so that claims can be about a
 // whole run. Only proofs see it, and it takes no time or memory.
 
+import ./budgets { Budget, Opening }
 import ./clock { Cycle }
 import ./inbox { Input }
 import ./instructions { Instruction, register_count }
@@ -17,9 +18,10 @@ pub spec data Step {
   // Whether a trap abandoned the instruction. One that faults isn't a step.
   is_trapped: Bool = false,
 
-  // The first unread input on the channel that its value names, and what it sent.
+  // The first unread input on the channel that its value names.
   input: Input? = none,
   sent: List<Output> = [],
+  closed: List<Budget> = [],
 }
 
 pub spec data Trace { start: Position, steps: List<Step> = [] }
@@ -37,9 +39,19 @@ pub spec fn Trace.end(self) -> Position { @position(@steps.size) }
 
 pub spec fn Trace.sent(self) -> [Output] { @steps.flat_map(step => step.sent) }
 
+pub spec fn Trace.closed(self) -> [Budget] { @steps.flat_map(step => step.closed) }
+
+// How many steps opened a budget in this way.
+pub spec fn Trace.count_opened(self, opening: Opening) -> Int {
+  @steps.count(step => step.opening() == opening)
+}
+
 // Whatever steps one of them has that the other hasn't only computed.
 pub spec fn Trace.has_same_events(self, other: Trace) -> Bool {
-  @start == other.start and @sent() == other.sent()
+  @start == other.start
+    and @sent() == other.sent()
+    and @closed() == other.closed()
+    and every opening: Opening { @count_opened(opening) == other.count_opened(opening) }
 }
 
 // Each step starts where and when the one before it ended, and follows the rules below.
@@ -52,6 +64,7 @@ pub spec fn Step.is_right(self, code: [Instruction]) -> Bool {
     and @from.now <= @to.now
     and if @is_trapped { not @is_due_by(@to.now) } else { @has_waited() }
     and @has_sent()
+    and @has_closed(code)
 }
 
 spec fn Step.left(self) -> Int { @from.registers[@instruction.left] }
@@ -102,6 +115,38 @@ spec fn Step.has_sent(self) -> Bool {
     and output.at == @to.now
     and output.channel == @value()
     and output.value == @left()
+}
+
+// An `end` closes one budget, which is met, and no other instruction closes any. A trap comes on
+// the deadline of all that it closes, and the next step is the handler that the last of them named.
+spec fn Step.has_closed(self, code: [Instruction]) -> Bool {
+  if not @is_trapped {
+    if @instruction.op is not :end { return @closed.is_empty() }
+    return @closed is [budget]
+      and budget.outcome is :met
+      and budget.slack == budget.deadline - @to.now
+  }
+
+  @closed.last() is some(outermost)
+    and outermost.outcome is :missed
+    and (every i in 0..@closed.size - 1 { @closed[i].outcome is :discarded })
+    and (every budget in @closed { budget.deadline == @to.now })
+    and code.get(outermost.address)?.target == @to.pc
+    and @to.registers == @from.registers
+}
+
+pub spec fn Step.opening(self) -> Opening? {
+  if @is_trapped or @instruction.op is not :budget | :deadline { return none }
+  ahead = (@value() - @to.now).floor_mod(clock.lap)
+  length = if @instruction.op is :budget {
+    @value()
+  } else if ahead < clock.lap / 2 {
+    ahead
+  } else {
+    ahead - clock.lap
+  }
+
+  Opening { address: @from.pc, opened: @to.now, wanted: @to.now + length }
 }
 
 // Whatever comes after a wait starts, and so sends, no sooner than the wait's own cycle. Here
