@@ -43,12 +43,20 @@ pub fn run(program: [u8], inputs: [Input], until: Cycle, start: Cycle = 0) -> Re
       and nesting.are_distinct(result.all_budgets())
   }
 
+  // It runs every program that can be decoded, for as long as it was asked to.
+  claim succeeds == (instructions.decode(program) succeeds)
+  claim if succeeds and result.state is :running { result.cycle == max(until, start) }
+
+  // The report comes from an unbroken series of steps, each of which kept the rules in trace.stet.
   claim if succeeds and instructions.decode(program) returns code {
     any history: Trace {
       history.start.now == start
         and history.start.pc == 0
         and history.is_run_of(code)
         and result.outputs == history.sent()
+        and result.budgets == history.closed()
+        and result.address == history.end().pc
+        and history.reads_in_order(inputs)
     }
   }
 

@@ -124,7 +124,8 @@ pub fn Processor.run_until(edit self, last: Cycle) -> Report {
   claim result.cycle
     == if @state is :running { max(@simulated else 0, old @core.now) } else { @core.now }
 
-  // The report has just what the run's steps sent and closed, and the budgets that are left.
+  // The report has just what the run's steps sent and closed, and the budgets that are left. The
+  // inputs that are gone are the ones that they received.
   claim is_explained(old self, self, @trace, result.outputs, result.budgets)
   claim @outputs.is_empty() and @ended.is_empty()
   claim @budgets.is_snapshot(result.open_budgets, result.cycle, @core.pc)
@@ -356,7 +357,7 @@ spec fn Processor.has_nothing_due(self, last: Int) -> Bool {
     and not step.is_due_by(last)
 }
 
-// The trace leads from one processor to the other, and accounts for each output and each budget.
+// The trace leads from one processor to the other, and accounts for each input, output and budget.
 spec fn is_explained(
   start: Processor,
   end: Processor,
@@ -369,6 +370,9 @@ spec fn is_explained(
     and end.core.is_traced(trace, end.state is :faulted(_))
     and outputs == start.outputs + trace.sent()
     and ended == start.ended + trace.closed()
+    and (every channel in 0..256 {
+      start.inbox.unread(channel) == trace.received(channel) + end.inbox.unread(channel)
+    })
     and every opening: Opening {
       end.budgets.count(ended, opening)
         == start.budgets.count(start.ended, opening) + trace.count_opened(opening)
@@ -386,10 +390,14 @@ spec fn is_one_step(before: Processor, after: Processor) -> Bool {
       and after.outputs == before.outputs
       and after.ended == before.ended
       and after.budgets.stack == before.budgets.stack
+      and identical(after.inbox, before.inbox)
 
   step.is_right(before.code)
     and after.outputs == before.outputs + step.sent
     and after.ended == before.ended + step.closed
+    and (every channel in 0..256 {
+      before.inbox.unread(channel) == step.received(channel) + after.inbox.unread(channel)
+    })
     and every opening: Opening {
       after.budgets.count(after.ended, opening)
         == before.budgets.count(before.ended, opening) + Int(step.opening() == opening)

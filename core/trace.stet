@@ -3,7 +3,7 @@
 
 import ./budgets { Budget, Opening }
 import ./clock { Cycle }
-import ./inbox { Input }
+import ./inbox { Inbox, Input, has_added }
 import ./instructions { Instruction, register_count }
 import ./processor { Output }
 
@@ -41,6 +41,18 @@ pub spec fn Trace.sent(self) -> [Output] { @steps.flat_map(step => step.sent) }
 
 pub spec fn Trace.closed(self) -> [Budget] { @steps.flat_map(step => step.closed) }
 
+pub spec fn Trace.received(self, channel: Int) -> [Input] {
+  @steps.flat_map(step => step.received(channel))
+}
+
+// On each channel, the steps received the earliest of these inputs, in order and once each.
+pub spec fn Trace.reads_in_order(self, inputs: [Input]) -> Bool {
+  any given: Inbox {
+    has_added(Inbox.new(), given, inputs)
+      and every channel in 0..256 { @received(channel).is_prefix_of(given.unread(channel)) }
+  }
+}
+
 // How many steps opened a budget in this way.
 pub spec fn Trace.count_opened(self, opening: Opening) -> Int {
   @steps.count(step => step.opening() == opening)
@@ -51,7 +63,8 @@ pub spec fn Trace.has_same_events(self, other: Trace) -> Bool {
   @start == other.start
     and @sent() == other.sent()
     and @closed() == other.closed()
-    and every opening: Opening { @count_opened(opening) == other.count_opened(opening) }
+    and (every opening: Opening { @count_opened(opening) == other.count_opened(opening) })
+    and every channel in 0..256 { @received(channel) == other.received(channel) }
 }
 
 // Each step starts where and when the one before it ended, and follows the rules below.
@@ -147,6 +160,12 @@ pub spec fn Step.opening(self) -> Opening? {
   }
 
   Opening { address: @from.pc, opened: @to.now, wanted: @to.now + length }
+}
+
+// The input that the step took from this channel, if it took one.
+pub spec fn Step.received(self, channel: Int) -> [Input] {
+  if @is_trapped or @instruction.op is not :recv or @value() != channel { return [] }
+  if @input is some(input) { [input] } else { [] }
 }
 
 // Whatever comes after a wait starts, and so sends, no sooner than the wait's own cycle. Here
