@@ -1,0 +1,156 @@
+// The definitions that the claims in processor.stet are written in. They're never compiled.
+
+part of processor
+
+spec fn Processor.were_opened_before(self, cycle: Int) -> Bool {
+  (every budget in @budgets.stack { budget.opened < cycle })
+    and every budget in @ended { budget.opened < cycle }
+}
+
+// No budget ends after its deadline, and one that expires does so on that very cycle.
+spec fn is_honest(budget: Budget) -> Bool {
+  if budget.outcome is :met { budget.slack >= 0 } else { budget.slack == 0 }
+}
+
+// The outermost budget that has run out is handled on that cycle, the ones inside it are
+// discarded, and the instruction that was under way has done nothing.
+spec fn has_trapped(before: Processor, after: Processor, deadline: Int) -> Bool {
+  kept = after.budgets.stack.size
+  kept < before.budgets.stack.size
+    and after.budgets.stack == before.budgets.stack[..kept]
+    and (every depth, budget in before.budgets.stack {
+      (depth < kept) == (budget.deadline > deadline)
+    })
+    and before.ended.is_prefix_of(after.ended)
+    and before.budgets.is_expiry(kept, after.ended[before.ended.size..], deadline, before.core.pc)
+    and after.core.now == deadline
+    and after.core.pc == before.budgets.stack[kept].handler
+    and after.core.registers == before.core.registers
+    and identical(after.core.memory, before.core.memory)
+    and identical(after.inbox, before.inbox)
+    and after.outputs == before.outputs
+    and after.state == before.state
+}
+
+spec fn Processor.has_nothing_due(self, last: Int) -> Bool {
+  (every budget in @budgets.stack { budget.deadline > last })
+    and @under_way() is some(step)
+    and not step.is_due_by(last)
+}
+
+// The trace leads from one processor to the other, and accounts for each input, output and budget.
+spec fn is_explained(
+  start: Processor,
+  end: Processor,
+  trace: Trace,
+  outputs: [Output],
+  ended: [Budget],
+) -> Bool {
+  trace.start == start.core.position()
+    and trace.is_run_of(end.code)
+    and end.core.is_traced(trace, end.state is :faulted(_))
+    and outputs == start.outputs + trace.sent()
+    and ended == start.ended + trace.closed()
+    and (every channel in 0..256 {
+      start.inbox.unread(channel) == trace.received(channel) + end.inbox.unread(channel)
+    })
+    and every opening: Opening {
+      end.budgets.count(ended, opening)
+        == start.budgets.count(start.ended, opening) + trace.count_opened(opening)
+    }
+}
+
+// The same, for one call of `step`. An instruction that faults only takes time.
+spec fn is_one_step(before: Processor, after: Processor) -> Bool {
+  opaque
+  step = step_between(before, after)
+    else return after.state is :faulted(_)
+      and after.core.now >= before.core.now
+      and after.core.pc == before.core.pc
+      and after.core.registers == before.core.registers
+      and after.outputs == before.outputs
+      and after.ended == before.ended
+      and after.budgets.stack == before.budgets.stack
+      and identical(after.inbox, before.inbox)
+
+  step.is_right(before.code)
+    and after.outputs == before.outputs + step.sent
+    and after.ended == before.ended + step.closed
+    and (every channel in 0..256 {
+      before.inbox.unread(channel) == step.received(channel) + after.inbox.unread(channel)
+    })
+    and every opening: Opening {
+      after.budgets.count(after.ended, opening)
+        == before.budgets.count(before.ended, opening) + Int(step.opening() == opening)
+    }
+}
+
+spec fn extended_trace(before: Processor, after: Processor) -> Trace {
+  if step_between(before, after) is some(step) { before.trace.then(step) } else { before.trace }
+}
+
+proof fn step_is_explained(start: Processor, before: Processor, after: Processor) {
+  require before.state is :running, before.code == after.code, is_one_step(before, after)
+  require is_explained(start, before, before.trace, before.outputs, before.ended)
+  claim is_explained(start, after, extended_trace(before, after), after.outputs, after.ended)
+}
+
+// An instruction that starts now, and has done nothing yet.
+spec fn Processor.attempt(self, instruction: Instruction) -> Step {
+  input = @inbox.unread(@core.value(instruction)).first()
+  Step { instruction, from: @core.position(), to: @core.position(), input }
+}
+
+spec fn Processor.under_way(self) -> Step? { @attempt(try @code.get(@core.pc)) }
+
+// Describes what a call of `step` did, going only by the processor before and after it.
+spec fn step_between(before: Processor, after: Processor) -> Step? {
+  if after.state is :faulted(_) { return none }
+  Step {
+    ..try before.under_way(),
+    to: after.core.position(),
+    is_trapped: after.core.executed == before.core.executed,
+    sent: after.outputs[min(before.outputs.size, after.outputs.size)..],
+    closed: after.ended[min(before.ended.size, after.ended.size)..],
+  }
+}
+
+// A poll gives 1 if any unread input on its channel has arrived, and otherwise 0.
+spec fn has_polled(instruction: Instruction, before: Processor, after: Processor) -> Bool {
+  if instruction.op is not :poll { return true }
+  unread = before.inbox.unread(before.core.value(instruction))
+  has_arrived = any input in unread { input.at <= after.core.now }
+  after.core.registers[instruction.result] == if has_arrived { 1 } else { 0 }
+}
+
+// A new budget has the handler that was named, and the time that was asked for, unless a budget
+// around it ends sooner.
+spec fn has_opened(instruction: Instruction, before: Processor, after: Processor) -> Bool {
+  depth = before.budgets.stack.size
+  if instruction.op is not :budget | :deadline { return after.budgets.stack.size <= depth }
+  value = Int(before.core.value(instruction))
+  now = after.core.now
+  ahead = (value - now).floor_mod(clock.lap)
+  asked = now
+    + if instruction.op is :budget { value } else if ahead < clock.lap / 2 { ahead } else { 0 }
+  after.budgets.stack.size == depth + 1
+    and after.budgets.stack[depth].address == before.core.pc
+    and after.budgets.stack[depth].opened == now
+    and max(after.budgets.stack[depth].wanted, now) == asked
+    and after.budgets.stack[depth].handler == instruction.target
+    and after.budgets.stack[depth].deadline == min(asked, before.budgets.deadline() else asked)
+}
+
+// An `end` reports the innermost budget as met, and no other instruction closes or reports one.
+spec fn has_closed(instruction: Instruction, before: Processor, after: Processor) -> Bool {
+  depth = before.budgets.stack.size
+  if instruction.op is not :end {
+    return after.budgets.stack.size >= depth and after.ended == before.ended
+  }
+
+  after.budgets.stack.size == depth - 1
+    and after.ended.last() is some(budget)
+    and after.ended == before.ended + [budget]
+    and budget.outcome is :met
+    and before.budgets.is_described(depth - 1, budget, after.core.now, before.core.pc)
+}
