@@ -41,3 +41,26 @@ test "a program can be as long as a destination can reach" {
   expect decode(halt.repeat(65_536)).size == 65_536
   expect decode(halt.repeat(65_537)) fails :too_long
 }
+
+// Returns what an opcode's destination is. It's written out here so as not to depend on Op.
+table destination_kind(opcode: u8) -> Str {
+  0x10..=0x1a or 0x20 or 0x21 or 0x41 or 0x42 or 0x50 or 0x63 => "register"
+  0x30 or 0x31 or 0x33..=0x36 or 0x52 or 0x60 or 0x61 => "label"
+  0x01 or 0x22 or 0x23 or 0x32 or 0x40 or 0x51 or 0x53 or 0x62 => "unused"
+  else => "unknown"
+}
+
+test "every opcode and destination is refused if it's bad, and accepted otherwise" {
+  for opcode in 0..256 {
+    for destination in [0, 1, 2, 3, 15, 16, 255, 256, 257, 0x8001, 0xffff] {
+      bytes = [u8(opcode), 0xff, u8(destination % 256), u8(destination / 256), 9, 9, 9, 9]
+      program = concat([halt, bytes, halt])
+      match destination_kind(u8(opcode)) {
+        "unknown" => expect decode(program) fails :unknown_opcode(1)
+        "register" if destination is not 1..=15 => expect decode(program) fails :bad_register(1)
+        "label" if destination > 2 => expect decode(program) fails :bad_target(1)
+        else => expect decode(program).size == 3
+      }
+    }
+  }
+}
