@@ -196,10 +196,23 @@ fn Processor.step(edit self, last: Cycle) -> Bool {
   }
 
   claim if @code.get(old @core.pc) is some(next) and @core.executed > old @core.executed {
-    has_opened(next, old self, self) and has_polled(next, old self, self)
+    has_opened(next, old self, self)
+      and has_polled(next, old self, self)
+      and has_read_slack(next, self)
   }
 
   claim if result { is_one_step(old self, self) } else { identical(self, old self) }
+
+  // It only stops for a reason that README.md gives.
+  claim if @code.get(old @core.pc) is some(next) {
+    if (old self).finish_cycle(next) <= min(last, (old @budgets).deadline() else last) {
+      @state == (old self).state_after(next)
+    } else {
+      @state is :running
+    }
+  } else {
+    @state == :faulted(:outside_program)
+  }
 
   // Only a `recv` that finishes takes an input, and only the first on its channel.
   claim every channel in 0..256 {

@@ -123,6 +123,24 @@ spec fn has_polled(instruction: Instruction, before: Processor, after: Processor
   after.core.registers[instruction.result] == if has_arrived { 1 } else { 0 }
 }
 
+spec fn has_read_slack(instruction: Instruction, after: Processor) -> Bool {
+  if instruction.op is not :slack { return true }
+  after.budgets.deadline() is some(deadline)
+    and after.core.registers[instruction.result] == deadline - after.core.now
+}
+
+// The state once an instruction has finished, if it's one that the inner loop doesn't run.
+spec fn Processor.state_after(self, instruction: Instruction) -> State {
+  value = @core.value(instruction)
+  match instruction.op {
+    :halt => :halted
+    :send | :recv | :poll if value > 255 => :faulted(:bad_channel)
+    :slot if value >= @core.left(instruction) => :faulted(:bad_slot)
+    :end | :slack if @budgets.stack.is_empty() => :faulted(:no_budget)
+    else => :running
+  }
+}
+
 // A new budget has the handler that was named, and the time that was asked for, unless a budget
 // around it ends sooner.
 spec fn has_opened(instruction: Instruction, before: Processor, after: Processor) -> Bool {

@@ -75,7 +75,11 @@ pub spec fn Trace.is_run_of(self, code: [Instruction]) -> Bool {
 pub spec fn Step.is_right(self, code: [Instruction]) -> Bool {
   code.get(@from.pc) == @instruction
     and @from.now <= @to.now
-    and if @is_trapped { not @is_due_by(@to.now) } else { @has_waited() }
+    and if @is_trapped {
+      not @is_due_by(@to.now)
+    } else {
+      @has_waited() and @to.pc == @next_address()
+    }
     and @has_sent()
     and @has_closed(code)
 }
@@ -98,6 +102,7 @@ pub spec fn Step.has_waited(self) -> Bool {
     :until if ahead < clock.lap / 2 =>
       now == ready + ahead and now % clock.lap == value and @to.pc == @from.pc + 1
     :until => now == ready and @to.pc == @instruction.target
+    :time => now == ready and @to.registers[@instruction.result] == now % clock.lap
     :slot => period > 0 and now % period == value and ready <= now < ready + period
     :recv => value < 256
       and @input is some(input)
@@ -105,6 +110,23 @@ pub spec fn Step.has_waited(self) -> Bool {
       and @to.registers[@instruction.result] == input.value
     else => now == ready
   }
+}
+
+// Nothing gets past a wait, a `budget` or an `end` unless the firmware jumps over it.
+spec fn Step.next_address(self) -> Int {
+  is_taken = match @instruction.op {
+    :halt => return @from.pc
+    :goto => return @value()
+    :jump | :call => true
+    :beq => @left() == @value()
+    :bne => @left() != @value()
+    :blt => @left() < @value()
+    :bge => @left() >= @value()
+    :until => @to.now % clock.lap != @value()
+    else => false
+  }
+
+  if is_taken { @instruction.target } else { @from.pc + 1 }
 }
 
 // Whether the instruction can finish by this cycle, if nothing traps it.

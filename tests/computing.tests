@@ -87,3 +87,15 @@ test "a run that ends before its start does nothing, and reports the start as it
   expect report.cycle == 100 and report.executed == 0 and report.state == :running
   expect stamps(processor.run_until(200)) == [104]
 }
+
+test "calls, late labels and handlers work at the far end of the longest program" {
+  ending = """
+    far: call routine | until 0, late | halt
+    late: budget 5, handler | sleep 9
+    routine: goto r15
+    handler: halt
+    """
+
+  report = run("jump far |" + "halt |".repeat(65_528) + ending, until: 100)
+  expect report.state == :halted and report.address == 65_535 and report.cycle == 14
+}
