@@ -40,8 +40,6 @@ spec fn is_stable_sort(sorted: [Input], given: [Input]) -> Bool {
 
 proof fn needs_no_sort(inputs: [Input]) {
   claim is_stable_sort(inputs, inputs) == is_in_order(inputs)
-
-  keeps_ties_by_indexes(inputs, inputs, range_list(0, inputs.size), (a, b) => a.at < b.at)
 }
 
 pub fn Inbox.new() -> Inbox {

@@ -201,14 +201,4 @@ pub proof fn nothing_runs_early(trace: Trace, code: [Instruction], first: Int, l
   claim if wait.instruction.op is :sleep { step.from.now > wait.from.now + wait.value() }
   claim wait.has_waited() and step.from.now >= wait.to.now
   claim every output in step.sent { output.at >= wait.to.now }
-
-  time_goes_forward(trace, code, first, later)
-}
-
-proof fn time_goes_forward(trace: Trace, code: [Instruction], first: Int, later: Int) {
-  require trace.is_run_of(code), 0 <= first < later < trace.steps.size
-  decreases later
-  claim trace.steps[first].to.now <= trace.steps[later].from.now
-
-  if later > first + 1 { time_goes_forward(trace, code, first, later - 1) }
 }
