@@ -104,28 +104,48 @@ the names above it. Numbers are decimal or `0x` hex, and can be joined by `+` an
 
 ## What's proved
 
-For every program and input:
+For every program and input, and for each call of `run` or `run_until`:
 
-- No budget's deadline is later than one around it, and opening it changes none of those. It gets all
-  the time that it asked for and that they allow.
-- A `sleep`, `until` or `slot` ends on exactly the cycle that the table gives, wherever the clock
-  wraps, and `until` only skips its late label when the clock shows its time. A `recv` never ends
-  before the input that it reads has arrived.
-- Time never passes the deadline of an open budget. An instruction that wouldn't finish in time is
-  trapped on that cycle, and changes no register, memory, input or output. One that would finish isn't.
-- A trap closes exactly the budgets that have run out, and goes to the handler of the outermost.
-- A met budget's slack is never negative, and an expired one's is 0.
-- Every run ends, though a distant `until` can make it take very long. Nothing that you pass to the
+- **An inner budget never extends a deadline.** No budget in a report has a deadline later than one
+  around it. Opening it changes none of those, and it gets just the time that it asked for and that they
+  allow.
+- **Nothing after a wait runs early.** A run is an unbroken series of instructions, each of which starts
+  where and when the last one left off. A `sleep`, `until` or `slot` that isn't trapped ends on exactly
+  the cycle that the table gives, wherever the clock wraps, and `until` only skips its late label when
+  the clock shows its time. The report's outputs are just what the `send`s sent, with their cycles.
+- **The outermost handler runs.** A trap closes exactly the budgets that have run out. It reports the
+  outermost as `missed` and each inner one as `discarded`, and the next instruction is the handler that
+  the missed one named.
+- **Each budget is reported once,** as ended or as still open. Only an `end` or a trap closes one. A met
+  budget's slack is the time that it had left, which is never negative, and an expired one's is 0.
+- **A trap comes on the very cycle.** Time never passes the deadline of an open budget. An instruction
+  that wouldn't finish in time is trapped on that cycle, and changes no register, memory, input or
+  output. One that would finish isn't.
+- **No input is seen early, lost or read twice,** however far away it is. Each channel is read in order
+  of time, with ties in the order given. A `recv` never ends before its input arrives, and `poll` gives 1
+  exactly when an unread one has arrived. `add_inputs` refuses a batch exactly when it has an input for a
+  cycle that's been simulated, and then changes nothing.
+- **A run isn't cut short.** Unless the firmware halts or faults, it does all that's due by its last
+  cycle. An instruction that uses time, a budget or a channel only faults for a reason listed above.
+- **Every run ends,** though a distant `until` can make it take very long. Nothing that you pass to the
   package can crash it, short of using up memory.
 
-The proofs about waits and traps are about a single instruction, and take its operands and cost as given.
+The proofs start from the decoded instructions and the costs in
+[core/instructions.stet](core/instructions.stet), and take what arithmetic and loads leave in the
+registers as given. [core/trace.stet](core/trace.stet) has the rules that each step of a run is proved
+to keep, and [core/nesting.stet](core/nesting.stet) has those for a report's budgets.
 
 ## What's only tested
 
-- That whole runs are right: decoding, costs, arithmetic, faults, the order of inputs, and the rest of
-  what a report says. Random firmware is compared with a separate model that counts every cycle.
+- Decoding, which programs are refused, the costs, arithmetic and memory, the faults that those cause,
+  and a report's `registers` and `executed`.
+- That skipping a wait changes nothing in a report. Random firmware is compared with a separate model
+  that counts every cycle, for 400 cycles. For runs whose waits, budgets and inputs are laps apart, that
+  model leaps over idle cycles, and its leaps are tested against its counting on the short runs.
 - That a run in pieces gives the same results as a run in one go.
 - The assembler, apart from not crashing.
+
+No rule is left to a check at run time.
 
 ## Speed
 
