@@ -156,4 +156,5 @@ No rule is left to a check at run time.
 | A sieve of primes, which never waits | 318 million | 1.0 s |
 | A day of 10 ms radio frames at 100 MHz, with 2,011 wraps | 67 million | 0.6 s |
 | 10 million inputs, out of order | 30 million | 1.5 s |
+| A million replies, each added ahead of a timetable of a million inputs | 6 million | 0.2 s |
 | 10 million nested budgets that expire together | 20 million | 0.5 s, in 1 GB |

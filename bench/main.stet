@@ -51,6 +51,7 @@ fn main() {
   measure("computing", count_primes)
   measure("a day of radio frames", run_for_a_day)
   measure("10 million inputs, out of order", echo_shuffled_inputs)
+  measure("a million replies, among a million inputs", echo_replies)
   measure("10 million nested budgets", expire_deep_nest)
   measure("the longest program", run_longest_program)
 }
@@ -97,6 +98,21 @@ fn echo_shuffled_inputs() -> Int {
   }
 
   report.executed
+}
+
+// Each reply is added just before its frame, when the rest of the timetable is already waiting.
+fn echo_replies() -> Int {
+  frames = 1_000_000
+  timetable = List.filled_by(frames, i => Input { at: 1000 * i + 500, channel: 0, value: 1 })
+  var processor = Processor.new(punctual.assemble(echo), timetable), executed = 0
+  for frame in 0..frames {
+    processor.add_inputs([Input { at: 1000 * frame + 100, channel: 0, value: 2 }])
+    report = processor.run_until(1000 * frame + 999)
+    if report.outputs.map(output => output.value) != [2, 1] { fail WrongAnswer {} }
+    executed = report.executed
+  }
+
+  executed
 }
 
 fn expire_deep_nest() -> Int {
