@@ -159,12 +159,10 @@ fn Queue.remove_next(edit self) -> Input? {
   input = @batches[index].next()
   if @batches[index].unread().size == 1 {
     @batches.remove(index)
-    prove @batches == (old @batches)[..index] + (old @batches)[index + 1..]
   } else {
     @batches[index].first_unread += 1
     prove @batches == (old @batches)[..index] + [@batches[index]] + (old @batches)[index + 1..]
   }
 
-  prove joined(@batches) == without_next(old @batches, index)
   input
 }

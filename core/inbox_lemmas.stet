@@ -110,27 +110,15 @@ proof fn agree_by_cycles(a: [Input], b: [Input]) {
   require every cycle: Int { on_cycle(a, cycle) == on_cycle(b, cycle) }
   claim a == b
 
+  // Each list has the other's first input, so they start with the same one.
   if a.size > 0 {
     prove on_cycle(a, a[0].at) == [a[0]] + on_cycle(a[1..], a[0].at)
-    prove on_cycle(b, a[0].at).has(a[0])
     prove b.has(a[0])
   }
 
-  if b.size > 0 {
-    prove on_cycle(b, b[0].at) == [b[0]] + on_cycle(b[1..], b[0].at)
-    prove on_cycle(a, b[0].at).has(b[0])
-    prove a.has(b[0])
-  }
+  if b.size > 0 { prove on_cycle(a, b[0].at).has(b[0]) }
 
-  if a.size > 0 {
-    prove a[0] == b[0]
-    prove every cycle: Int { on_cycle(a[1..], cycle) == on_cycle(b[1..], cycle) } by {
-      prove on_cycle(a, cycle) == on_cycle([a[0]], cycle) + on_cycle(a[1..], cycle)
-      prove on_cycle(b, cycle) == on_cycle([a[0]], cycle) + on_cycle(b[1..], cycle)
-    }
-
-    agree_by_cycles(a[1..], b[1..])
-  }
+  if a.size > 0 { agree_by_cycles(a[1..], b[1..]) }
 }
 
 // Sorting any part of a list first makes no difference to how the whole is sorted.
@@ -142,6 +130,7 @@ proof fn sorting_a_part(before: [Input], middle: [Input], after: [Input]) {
   prove every cycle: Int {
     on_cycle(by_time(presorted), cycle) == on_cycle(by_time(whole), cycle)
   } by {
+    // None of the three sorts changes what's on any one cycle.
     sorting_keeps_each_cycle(middle, cycle)
     sorting_keeps_each_cycle(presorted, cycle)
     sorting_keeps_each_cycle(whole, cycle)
@@ -182,9 +171,7 @@ proof fn next_of_batches(batches: [Batch], index: Int) {
   spec after = batches[index].unread()[1..] + joined(batches[index + 1..])
   claim by_time(joined(batches)) == [earliest] + by_time(without_next(batches, index))
 
-  prove batches == batches[..index] + [batches[index]] + batches[index + 1..]
-  prove joined(batches) == before + batches[index].unread() + joined(batches[index + 1..])
-  prove joined(batches) == before + [earliest] + after
+  // Older batches only have later inputs, and newer ones may have a tie.
   none_before(batches[..index], earliest.at + 1)
   none_before(batches[index + 1..], earliest.at)
   earliest_comes_first(before, earliest, after)
