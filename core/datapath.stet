@@ -4,7 +4,7 @@ import ./clock { Cycle }
 import ./instructions { Instruction, Op, max_instructions, register_count }
 import ./trace { Position, Step, Trace }
 
-const memory_size = 1 << 16
+pub const memory_size = 1 << 16
 const link_register = 15
 
 // What firmware did wrong. A fault stops the processor for good.
@@ -26,7 +26,7 @@ pub data Datapath {
 }
 
 pub spec fn Datapath.position(self) -> Position {
-  Position { now: @now, pc: @pc, registers: @registers }
+  Position { now: @now, pc: @pc, registers: @registers, memory: @memory }
 }
 
 // The trace has come as far as the datapath. An instruction that faults takes time, but isn't in
@@ -35,6 +35,7 @@ pub spec fn Datapath.is_traced(self, trace: Trace, has_faulted: Bool) -> Bool {
   end = trace.end()
   end.pc == @pc
     and end.registers == @registers
+    and identical(end.memory, @memory)
     and if has_faulted { end.now <= @now } else { end.now == @now }
 }
 

@@ -68,6 +68,7 @@ spec fn is_one_step(before: Processor, after: Processor) -> Bool {
       and after.core.now >= before.core.now
       and after.core.pc == before.core.pc
       and after.core.registers == before.core.registers
+      and identical(after.core.memory, before.core.memory)
       and after.outputs == before.outputs
       and after.ended == before.ended
       and after.budgets.stack == before.budgets.stack

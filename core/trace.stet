@@ -3,12 +3,18 @@
 
 import ./budgets { Budget, Opening }
 import ./clock { Cycle }
+import ./datapath { memory_size }
 import ./inbox { Inbox, Input, has_added }
 import ./instructions { Instruction, register_count }
 import ./processor { Output }
 
 // Where the processor is between two instructions.
-pub data Position { now: Cycle, pc: Size, registers: [u32; register_count] }
+pub data Position {
+  now: Cycle,
+  pc: Size,
+  registers: [u32; register_count],
+  memory: Box<[u8; memory_size]>,
+}
 
 pub spec data Step {
   instruction: Instruction,
@@ -80,6 +86,7 @@ pub spec fn Step.is_right(self, code: [Instruction]) -> Bool {
     } else {
       @has_waited() and @to.pc == @next_address()
     }
+    and @has_kept_data()
     and @has_sent()
     and @has_closed(code)
 }
@@ -143,6 +150,24 @@ pub spec fn Step.is_due_by(self, cycle: Int) -> Bool {
   }
 }
 
+// Only a store that finishes changes memory, and an instruction only changes the register that it
+// writes, if it finishes.
+spec fn Step.has_kept_data(self) -> Bool {
+  if @is_trapped {
+    return @to.registers == @from.registers and identical(@to.memory, @from.memory)
+  }
+
+  (@instruction.op is :store | :storeb or identical(@to.memory, @from.memory))
+    and every register in 0..register_count {
+      @writes(register) or @to.registers[register] == @from.registers[register]
+    }
+}
+
+spec fn Step.writes(self, register: Int) -> Bool {
+  if @instruction.op is :call { return register == 15 }
+  @instruction.op.shape.has_result and register == @instruction.result
+}
+
 // Only a `send` that finishes sends anything, and that's stamped with the cycle on which it does.
 spec fn Step.has_sent(self) -> Bool {
   if @is_trapped or @instruction.op is not :send { return @sent.is_empty() }
@@ -167,7 +192,6 @@ spec fn Step.has_closed(self, code: [Instruction]) -> Bool {
     and (every i in 0..@closed.size - 1 { @closed[i].outcome is :discarded })
     and (every budget in @closed { budget.deadline == @to.now })
     and code.get(outermost.address)?.target == @to.pc
-    and @to.registers == @from.registers
 }
 
 pub spec fn Step.opening(self) -> Opening? {
@@ -201,4 +225,6 @@ pub proof fn nothing_runs_early(trace: Trace, code: [Instruction], first: Int, l
   claim if wait.instruction.op is :sleep { step.from.now > wait.from.now + wait.value() }
   claim wait.has_waited() and step.from.now >= wait.to.now
   claim every output in step.sent { output.at >= wait.to.now }
+
+  if first + 1 < later { nothing_runs_early(trace, code, first, later - 1) }
 }
