@@ -52,10 +52,13 @@ pub fn run(program: [u8], inputs: [Input], until: Cycle, start: Cycle = 0) -> Re
     any history: Trace {
       history.start.now == start
         and history.start.pc == 0
+        and history.start.executed == 0
         and history.is_run_of(code)
         and result.outputs == history.sent()
         and result.budgets == history.closed()
         and result.address == history.end().pc
+        and result.executed == history.end().executed
+        and result.registers == history.end().registers
         and history.reads_in_order(inputs)
     }
   }

@@ -26,7 +26,7 @@ pub data Datapath {
 }
 
 pub spec fn Datapath.position(self) -> Position {
-  Position { now: @now, pc: @pc, registers: @registers, memory: @memory }
+  Position { now: @now, pc: @pc, executed: @executed, registers: @registers, memory: @memory }
 }
 
 // The trace has come as far as the datapath. An instruction that faults takes time, but isn't in
@@ -34,6 +34,7 @@ pub spec fn Datapath.position(self) -> Position {
 pub spec fn Datapath.is_traced(self, trace: Trace, has_faulted: Bool) -> Bool {
   end = trace.end()
   end.pc == @pc
+    and end.executed == @executed
     and end.registers == @registers
     and identical(end.memory, @memory)
     and if has_faulted { end.now <= @now } else { end.now == @now }

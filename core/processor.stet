@@ -80,6 +80,7 @@ pub fn Processor.new(program: [u8], inputs: [Input], start: Cycle = 0) -> Proces
     has_added(Inbox.new(), result.inbox, inputs)
       and result.core.now == start
       and result.core.pc == 0
+      and result.core.executed == 0
       and result.simulated is none
       and result.outputs.is_empty()
       and result.ended.is_empty()
@@ -129,6 +130,8 @@ pub fn Processor.run_until(edit self, last: Cycle) -> Report {
   // The report has just what the run's steps sent and closed, and the budgets that are left. The
   // inputs that are gone are the ones that they received.
   claim is_explained(old self, self, @trace, result.outputs, result.budgets)
+  claim result.address == @core.pc and result.executed == @core.executed
+  claim result.registers == @core.registers
   claim @outputs.is_empty() and @ended.is_empty()
   claim @budgets.is_snapshot(result.open_budgets, result.cycle, @core.pc)
 

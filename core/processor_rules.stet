@@ -67,6 +67,7 @@ spec fn is_one_step(before: Processor, after: Processor) -> Bool {
     else return after.state is :faulted(_)
       and after.core.now >= before.core.now
       and after.core.pc == before.core.pc
+      and after.core.executed == before.core.executed
       and after.core.registers == before.core.registers
       and identical(after.core.memory, before.core.memory)
       and after.outputs == before.outputs

@@ -12,6 +12,7 @@ import ./processor { Output }
 pub data Position {
   now: Cycle,
   pc: Size,
+  executed: Int,
   registers: [u32; register_count],
   memory: Box<[u8; memory_size]>,
 }
@@ -81,6 +82,7 @@ pub spec fn Trace.is_run_of(self, code: [Instruction]) -> Bool {
 pub spec fn Step.is_right(self, code: [Instruction]) -> Bool {
   code.get(@from.pc) == @instruction
     and @from.now <= @to.now
+    and @to.executed == @from.executed + Int(not @is_trapped)
     and if @is_trapped {
       not @is_due_by(@to.now)
     } else {
