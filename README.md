@@ -112,7 +112,8 @@ For every program and input, and for each call of `run` or `run_until`:
 - **Nothing after a wait runs early.** A run is an unbroken series of instructions, each of which starts
   where and when the last one left off. A `sleep`, `until` or `slot` that isn't trapped ends on exactly
   the cycle that the table gives, wherever the clock wraps, and `until` only skips its late label when
-  the clock shows its time. The report's outputs are just what the `send`s sent, with their cycles.
+  the clock shows its time. The report's outputs are just what the `send`s sent, with their cycles, and
+  its registers and count of instructions are as the last instruction left them.
 - **The outermost handler runs.** A trap closes exactly the budgets that have run out. It reports the
   outermost as `missed` and each inner one as `discarded`, and the next instruction is the handler that
   the missed one named.
@@ -126,7 +127,7 @@ For every program and input, and for each call of `run` or `run_until`:
   exactly when an unread one has arrived. `add_inputs` refuses a batch exactly when it has an input for a
   cycle that's been simulated, and then changes nothing.
 - **A run isn't cut short.** Unless the firmware halts or faults, it does all that's due by its last
-  cycle. An instruction that uses time, a budget or a channel only faults for a reason listed above.
+  cycle. It only halts at a `halt`, only faults for a reason listed above, and then stays stopped.
 - **Every run ends,** though a distant `until` can make it take very long. Nothing that you pass to the
   package can crash it, short of using up memory.
 
@@ -137,12 +138,13 @@ to keep, and [core/nesting.stet](core/nesting.stet) has those for a report's bud
 
 ## What's only tested
 
-- Decoding, which programs are refused, the costs, arithmetic and memory, the faults that those cause,
-  and a report's `registers` and `executed`.
+- Decoding, which programs are refused, the costs, what arithmetic, loads and stores do, and that a bad
+  address or divisor always faults.
 - That skipping a wait changes nothing in a report. Random firmware is compared with a separate model
   that counts every cycle, for 400 cycles. For runs whose waits, budgets and inputs are laps apart, that
   model leaps over idle cycles, and its leaps are tested against its counting on the short runs.
-- That a run in pieces gives the same results as a run in one go.
+- That a run in pieces gives the same results as a run in one go, and stays quick however many inputs
+  are waiting.
 - The assembler, apart from not crashing.
 
 No rule is left to a check at run time.

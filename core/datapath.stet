@@ -62,6 +62,8 @@ pub fn Datapath.compute(
   // Time only moves forward, and never past the horizon.
   claim old @now <= @now <= max(horizon, old @now) and @executed <= @now
 
+  claim if fails fault { code.get(@pc) is some(next) and @fault_of(next) == fault }
+
   // It never stops at an instruction that it could have run.
   claim if succeeds and code.get(@pc) is some(next) {
     not only_computes(next.op) or @now + next.op.cost > horizon
@@ -90,6 +92,17 @@ pub fn Datapath.compute(
 }
 
 pub spec fn only_computes(op: Op) -> Bool { 0x10 <= op.code < 0x40 }
+
+// The fault that README.md gives for an instruction that only computes, if there is one.
+pub spec fn Datapath.fault_of(self, instruction: Instruction) -> Fault? {
+  value = @value(instruction)
+  match instruction.op {
+    :div | :rem if value == 0 => :division_by_zero
+    :load | :store if value + 4 > memory_size => :bad_address
+    :loadb | :storeb if value >= memory_size => :bad_address
+    else => none
+  }
+}
 
 // Returns the address of the next instruction, or none if the datapath can't run this one alone.
 inline fn Datapath.execute(edit self, instruction: Instruction) -> Size? fails Fault {

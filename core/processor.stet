@@ -72,6 +72,7 @@ pub type Processor {
   claim every budget in @budgets.stack { @code.get(budget.address)?.target == budget.handler }
   claim is_well_nested(@ended, @budgets.stack) and @were_opened_before(@core.now + 1)
   claim @code.size <= max_instructions and @core.executed <= @core.now
+  claim @is_running_or_has_reason()
 
 // Loads a program, whose first instruction will start on the cycle `start`.
 pub fn Processor.new(program: [u8], inputs: [Input], start: Cycle = 0) -> Processor
@@ -121,6 +122,9 @@ pub fn Processor.run_until(edit self, last: Cycle) -> Report {
   claim result.state == @state
   claim if @state is :running { result.cycle >= last and @has_nothing_due(last) }
 
+  // A processor that has stopped does nothing more.
+  claim if old @state is not :running { @state == old @state and @trace.steps.is_empty() }
+
   // Time never goes back or passes `last`, so an input that `add_inputs` accepts is in the future.
   claim old @core.now <= @core.now <= max(last, old @core.now)
   claim @simulated == max(last, old @simulated else 0)
@@ -155,12 +159,14 @@ fn Processor.simulate(edit self, last: Cycle) {
   claim terminates
   claim old @core.now <= @core.now <= max(last, old @core.now)
   claim if @state is :running { @has_nothing_due(last) }
+  claim if old @state is not :running { @state == old @state and @trace.steps.is_empty() }
   claim is_explained(old self, self, @trace, @outputs, @ended)
 
   @trace = proof_only(Trace { start: @core.position() })
   while @state is :running {
     invariant old @core.now <= @core.now <= max(last, old @core.now)
     invariant is_explained(old self, self, @trace, @outputs, @ended)
+    invariant if old @state is not :running { @state == old @state and @trace.steps.is_empty() }
     decreases (Int(@state is :running), max(last - @core.now, 0), @budgets.stack.size)
 
     horizon = min(last, @budgets.deadline() else last)
@@ -292,6 +298,7 @@ fn Processor.finish_cycle(self, instruction: Instruction) -> Int {
 
 // Does what an instruction does as it finishes, and returns the address of the next one.
 fn Processor.take_effect(edit self, instruction: Instruction) -> Size fails Fault {
+  proved require @state is :running
   proved require not only_computes(instruction.op) and @core.pc < max_instructions
   proved require @were_opened_before(@core.now) and @code.get(@core.pc) == instruction
   proved require if instruction.op is :recv and u8.of(@core.value(instruction)) is some(channel) {

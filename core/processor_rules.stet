@@ -143,6 +143,14 @@ spec fn Processor.state_after(self, instruction: Instruction) -> State {
   }
 }
 
+// A processor that has stopped is at a `halt`, or at an instruction that causes that very fault.
+spec fn Processor.is_running_or_has_reason(self) -> Bool {
+  if @state is :running { return true }
+  instruction = @code.get(@core.pc) else return @state == :faulted(:outside_program)
+  if @core.fault_of(instruction) is some(fault) { return @state == :faulted(fault) }
+  @state == @state_after(instruction)
+}
+
 // A new budget has the handler that was named, and the time that was asked for, unless a budget
 // around it ends sooner.
 spec fn has_opened(instruction: Instruction, before: Processor, after: Processor) -> Bool {
