@@ -1,10 +1,20 @@
 # Notes
 
 ## Open questions
+- **Should there be a limit on how deeply budgets nest?** There's none, so rule 7 has an exception:
+  firmware that forgets an `end` can use up the caller's memory. `a: budget -1, a` and `jump a` take
+  1 GB in 30 million cycles, and wouldn't trap for 4 billion. A limit, with a fault of its own, would
+  stop that, but the spec gives no number. How deep do the radio's developers need to go?
+- **Should a run have a limit on its instructions?** It only has one on cycles, so firmware that spins
+  or polls, with a distant `until`, keeps the caller busy for about 2 s for each billion cycles.
+- **Should a negative length be refused?** Numbers wrap, so `budget 100 - 200, late` allows 4 billion
+  cycles, as does a length that's worked out in a register once its time has passed. `sleep` is the
+  same. Treating 2^31 and above as "already over" would catch that, and halve the longest budget.
 - **What should a wait do when its time has already passed?** A wrapping clock can't tell a time
   that's just behind it from one that's almost a whole lap ahead, so carrying on could run code
   early. Here `until` never carries on: it branches to a label that the firmware names for being
-  late. Is that what the radio's developers want?
+  late. So it does for a time that's 2^31 or more cycles ahead, which is 21 s at 100 MHz, and a
+  `deadline` that far ahead traps at once. Is that what the radio's developers want?
 - **Is work that ends on the deadline's own cycle on time?** Here it is, with a slack of 0.
 - **Should entering a handler cost anything?** "On the very cycle" is taken literally, so it's free,
   and the instruction that was under way is abandoned.
@@ -19,7 +29,8 @@
 5. Skipping an idle wait changes nothing: every stamp and slack is what it would be if I had counted
    each cycle.
 6. My firmware never sees an input before it arrives, and none is lost or read twice.
-7. Bad firmware is refused or faults. It never crashes the program that's trying it.
+7. Bad firmware is refused or faults. It never crashes the program that's trying it, short of using
+   up its memory.
 
 ## Other rules
 - Inputs may be given in any order. Those on one channel for the same cycle are read in the order
@@ -27,7 +38,8 @@
 - A `recv` with no input to come and no budget around it waits for good, and the state stays `running`.
 - If one input in a call of `add_inputs` is too late, none of them is added.
 - A `run_until` for a cycle that's already been simulated does nothing. One for a cycle before `start`
-  runs no instruction, and reports `start` as its cycle.
+  runs no instruction, and reports `start` as its cycle. Either way, and after a halt or a fault too,
+  `add_inputs` then counts every cycle up to the one asked for as simulated.
 - An instruction faults as it finishes, so a deadline that comes first traps it instead. Running
   outside the program faults at once, even on a deadline's cycle.
 - Halting or faulting leaves budgets open. They're reported with the slack that they had then.

@@ -49,7 +49,9 @@ A `Report` has the `outputs`, the `budgets` that ended (`met`, `missed` or `disc
 `open_budgets`, the `state` (`running`, `halted` or `faulted`) and the `registers`.
 
 Run a long stretch in pieces. A report holds every event, and only waits are skipped, so firmware that
-spins in a loop is run an instruction at a time, all the way to `until`.
+spins in a loop is run an instruction at a time, all the way to `until`. Pieces don't help with firmware
+that keeps opening budgets and never ends them. Each takes about 100 bytes, and is in every report until
+it ends, so check the size of `open_budgets` as you go.
 
 [demo/](demo/main.stet) has two machines that share a radio while their clocks wrap, and is a good
 place to start. To see it, run `stet build demo/main.stet -o tmp/demo && tmp/demo`.
@@ -128,8 +130,8 @@ For every program and input, and for each call of `run` or `run_until`:
   cycle that's been simulated, and then changes nothing.
 - **A run isn't cut short.** Unless the firmware halts or faults, it does all that's due by its last
   cycle. It only halts at a `halt`, only faults for a reason listed above, and then stays stopped.
-- **Every run ends,** though a distant `until` can make it take very long. Nothing that you pass to the
-  package can crash it, short of using up memory.
+- **Every run ends,** though a distant `until` can make it take very long. No firmware, assembly or
+  input can crash the package, short of using up memory.
 
 The proofs start from the decoded instructions and the costs in
 [core/instructions.stet](core/instructions.stet), and take what arithmetic and loads leave in the
@@ -147,7 +149,8 @@ to keep, and [core/nesting.stet](core/nesting.stet) has those for a report's bud
   are waiting.
 - The assembler, apart from not crashing.
 
-No rule is left to a check at run time.
+One thing is checked as your program runs: it panics if it gives a cycle that's negative or above 2^62.
+Use `1 << 62` for "until it stops", and test a number from outside with `punctual.Cycle.of(n)`.
 
 ## Speed
 
