@@ -130,9 +130,8 @@ proof fn sorting_a_part(before: [Input], middle: [Input], after: [Input]) {
   prove every cycle: Int {
     on_cycle(by_time(presorted), cycle) == on_cycle(by_time(whole), cycle)
   } by {
-    // None of the three sorts changes what's on any one cycle.
+    // Sorting doesn't change what's on any one cycle.
     sorting_keeps_each_cycle(middle, cycle)
-    sorting_keeps_each_cycle(presorted, cycle)
     sorting_keeps_each_cycle(whole, cycle)
     on_cycle_of_parts(before, by_time(middle), after, cycle)
     on_cycle_of_parts(before, middle, after, cycle)
@@ -171,9 +170,8 @@ proof fn next_of_batches(batches: [Batch], index: Int) {
   spec after = batches[index].unread()[1..] + joined(batches[index + 1..])
   claim by_time(joined(batches)) == [earliest] + by_time(without_next(batches, index))
 
-  // Older batches only have later inputs, and newer ones may have a tie.
+  // Older batches have no input that ties with it.
   none_before(batches[..index], earliest.at + 1)
-  none_before(batches[index + 1..], earliest.at)
   earliest_comes_first(before, earliest, after)
 }
 

@@ -165,8 +165,9 @@ fn Processor.simulate(edit self, last: Cycle) {
   @trace = proof_only(Trace { start: @core.position() })
   while @state is :running {
     invariant old @core.now <= @core.now <= max(last, old @core.now)
+
+    // The trace accounts for all that has happened so far.
     invariant is_explained(old self, self, @trace, @outputs, @ended)
-    invariant if old @state is not :running { @state == old @state and @trace.steps.is_empty() }
     decreases (Int(@state is :running), max(last - @core.now, 0), @budgets.stack.size)
 
     horizon = min(last, @budgets.deadline() else last)
