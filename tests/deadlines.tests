@@ -1,4 +1,4 @@
-import punctual { Budget, Outcome, Report }
+import punctual { Budget, Outcome, Output, Report }
 import ./helpers { run, stamps }
 
 const lap = 1 << 32
@@ -90,6 +90,31 @@ test "deadlines keep their order across a wrap" {
 test "a deadline that has already passed traps at once" {
   report = run("deadline -5, outer | send r0, 9 | {handlers}")
   expect traps(report) == [(1, 1)] and report.budgets[0].wanted == -5
+}
+
+test "work that's already late misses its budget, and isn't sent" {
+  source = """
+    set r1, 100 | sleep 118 | time r2 | sub r3, r1, r2
+    budget r3, late | send r1, 0 | end | halt
+    late: send r1, 1 | halt
+    """
+
+  report = run(source, until: 1000)
+  expect outcomes(report) == [(:missed, 0)]
+  expect report.budgets[0] is Budget { opened: 123, wanted: 102, deadline: 123, .. }
+  expect report.outputs == [Output { at: 127, channel: 1, value: 100 }]
+  expect report.state == :halted and report.cycle == 128
+}
+
+test "the longest budget is 2^31 - 1 cycles, and a length of one more is negative" {
+  longest = run("set r1, 2147483647 | budget r1, h | end | h: halt", until: 100)
+  expect outcomes(longest) == [(:met, 2_147_483_646)]
+  expect longest.state == :halted and longest.cycle == 4
+
+  negative = run("set r1, 2147483648 | budget r1, h | end | h: halt", until: 100)
+  expect outcomes(negative) == [(:missed, 0)]
+  expect negative.budgets[0].deadline == 2 and negative.budgets[0].wanted == 2 - lap / 2
+  expect negative.state == :halted and negative.cycle == 3
 }
 
 test "budgets that are still open are reported with the time that they have left" {
