@@ -43,6 +43,11 @@ pub fn run(program: [u8], inputs: [Input], until: Cycle, start: Cycle = 0) -> Re
       and nesting.are_distinct(result.all_budgets())
   }
 
+  // A budget whose time had passed when it opened is never reported as met.
+  claim if succeeds {
+    every budget in result.budgets { budget.outcome is not :met or budget.opened < budget.wanted }
+  }
+
   // It runs every program that can be decoded, for as long as it was asked to.
   claim succeeds == (instructions.decode(program) succeeds)
   claim if succeeds and result.state is :running { result.cycle == max(until, start) }

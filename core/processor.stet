@@ -66,8 +66,9 @@ pub type Processor {
   // What the latest call of `run_until` did.
   trace: ProofOnly<Trace>,
 }
-  // Time never passes the deadline of a budget that's open.
-  claim every budget in @budgets.stack { @core.now <= budget.deadline < @core.now + clock.lap }
+  // Time never passes the deadline of a budget that's open. Nor is one half a lap ahead, as it
+  // would be if a time in the past had been taken for one to come.
+  claim every budget in @budgets.stack { @core.now <= budget.deadline < @core.now + clock.lap / 2 }
   claim every budget in @ended { is_honest(budget) }
   claim every budget in @budgets.stack { @code.get(budget.address)?.target == budget.handler }
   claim is_well_nested(@ended, @budgets.stack) and @were_opened_before(@core.now + 1)
@@ -254,6 +255,11 @@ fn Processor.step(edit self, last: Cycle) -> Bool {
   // Whatever is sent is stamped with the current cycle, which no open deadline is before.
   claim @outputs == old @outputs
     or (@outputs.size == old @outputs.size + 1 and @outputs[old @outputs.size].at == @core.now)
+
+  // Nothing finishes or is sent inside a budget that had no time when it opened.
+  claim if any budget in old @budgets.stack { budget.wanted <= budget.opened } {
+    @outputs == old @outputs and @core.executed == old @core.executed
+  }
 
   instruction = @code.get(@core.pc) else {
     @state = :faulted(:outside_program)

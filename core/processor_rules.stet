@@ -7,9 +7,14 @@ spec fn Processor.were_opened_before(self, cycle: Int) -> Bool {
     and every budget in @ended { budget.opened < cycle }
 }
 
-// No budget ends after its deadline, and one that expires does so on that very cycle.
+// No budget ends after its deadline, and one that expires does so on that very cycle. One that had
+// no time when it opened is never met.
 spec fn is_honest(budget: Budget) -> Bool {
-  if budget.outcome is :met { budget.slack >= 0 } else { budget.slack == 0 }
+  if budget.outcome is :met {
+    budget.slack >= 0 and budget.opened < budget.wanted
+  } else {
+    budget.slack == 0
+  }
 }
 
 // The outermost budget that has run out is handled on that cycle, the ones inside it are
@@ -158,9 +163,8 @@ spec fn has_opened(instruction: Instruction, before: Processor, after: Processor
   if instruction.op is not :budget | :deadline { return after.budgets.stack.size <= depth }
   value = Int(before.core.value(instruction))
   now = after.core.now
-  ahead = (value - now).floor_mod(clock.lap)
-  asked = now
-    + if instruction.op is :budget { value } else if ahead < clock.lap / 2 { ahead } else { 0 }
+  ahead = if instruction.op is :budget { value } else { (value - now).floor_mod(clock.lap) }
+  asked = now + if ahead < clock.lap / 2 { ahead } else { 0 }
   after.budgets.stack.size == depth + 1
     and after.budgets.stack[depth].address == before.core.pc
     and after.budgets.stack[depth].opened == now

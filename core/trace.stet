@@ -198,15 +198,13 @@ spec fn Step.has_closed(self, code: [Instruction]) -> Bool {
 
 pub spec fn Step.opening(self) -> Opening? {
   if @is_trapped or @instruction.op is not :budget | :deadline { return none }
-  ahead = (@value() - @to.now).floor_mod(clock.lap)
-  length = if @instruction.op is :budget {
+  ahead = if @instruction.op is :budget {
     @value()
-  } else if ahead < clock.lap / 2 {
-    ahead
   } else {
-    ahead - clock.lap
+    (@value() - @to.now).floor_mod(clock.lap)
   }
 
+  length = if ahead < clock.lap / 2 { ahead } else { ahead - clock.lap }
   Opening { address: @from.pc, opened: @to.now, wanted: @to.now + length }
 }
 

@@ -106,6 +106,27 @@ test "work that's already late misses its budget, and isn't sent" {
   expect report.state == :halted and report.cycle == 128
 }
 
+test "a budget for what's left of a slot keeps work inside it, however early or late that is" (
+  drawn: i32,
+) {
+  start = each(0, lap - 2, 1 << 40)
+  left = each(Int(drawn), drawn % 8, -lap / 2, lap / 2 - 1)
+
+  // The slot ends `left` cycles after the budget opens, which is 2 after the clock is read.
+  slot_end = start + 4 + left
+  source = """
+    set r1, {(slot_end - 2).floor_mod(lap)} | time r2 | sub r3, r1, r2
+    budget r3, late | send r0, 0 | end
+    late: halt
+    """
+
+  report = run(source, start)
+  expect stamps(report) == if start + 8 <= slot_end { [start + 8] } else { [] }
+  expect outcomes(report)
+    == [if start + 9 <= slot_end { (:met, slot_end - start - 9) } else { (:missed, 0) }]
+  expect report.budgets[0].wanted == slot_end
+}
+
 test "the longest budget is 2^31 - 1 cycles, and a length of one more is negative" {
   longest = run("set r1, 2147483647 | budget r1, h | end | h: halt", until: 100)
   expect outcomes(longest) == [(:met, 2_147_483_646)]

@@ -41,9 +41,15 @@ fn piece(edit rng: Rng, next: Str, depth: Int) -> Text {
     4 => "poll r3, {channel} | send r3, 3"
     5 | 6 => "recv r4, {channel} | send r4, {channel}"
     else => {
-      opening = if rng.below(3) == 0 { "deadline" } else { "budget" }
+      // Half of the spans would be negative as a budget's length, so most are brought into range.
+      opening = match rng.below(6) {
+        0 | 1 => "deadline {span}"
+        2 => "budget r0 + {span}"
+        else => "budget {span % (lap / 2)}"
+      }
+
       body = pieces(edit rng, "{next}_", 1 + rng.below(2), depth + 1)
-      "{opening} {span}, {next} | {body} | slack r5 | send r5, 5 | end"
+      "{opening}, {next} | {body} | slack r5 | send r5, 5 | end"
     }
   }
 }
@@ -119,9 +125,10 @@ test "long runs last for laps, read inputs, and end long budgets in every way" {
     if until - start > 2 * lap { seen.increment("laps") }
     if expected.outputs.any(output => output.channel >= 128) { seen.increment("inputs") }
     for budget in expected.budgets {
-      if budget.deadline - budget.opened > lap / 2 { seen.increment(budget.outcome.name) }
+      if budget.deadline - budget.opened > lap / 4 { seen.increment(budget.outcome.name) }
+      if budget.wanted < budget.opened { seen.increment("already over") }
     }
   }
 
-  expect seen.size == 5 and seen.all((_, count) => count >= 20)
+  expect seen.size == 6 and seen.all((_, count) => count >= 20)
 }

@@ -195,7 +195,7 @@ fn Model.execute(edit self, fields: Fields) fails Fault {
     0x50 => answer = cycle
     0x51 | 0x53 => {}
     0x52 => if @cycles_to(value) < 0 { next = destination }
-    0x60 => @start_timer(value, destination)
+    0x60 => @start_timer(if value < 1 << 31 { value } else { Int(value) - (1 << 32) }, destination)
     0x61 => @start_timer(@cycles_to(value), destination)
     0x62 => @end_innermost(:met)
     0x63 => answer = @time_left(@timers.size - 1)
