@@ -7,9 +7,6 @@
   stop that, but the spec gives no number. How deep do the radio's developers need to go?
 - **Should a run have a limit on its instructions?** It only has one on cycles, so firmware that spins
   or polls, with a distant `until`, keeps the caller busy for about 2 s for each billion cycles.
-- **Should a negative length be refused?** Numbers wrap, so `budget 100 - 200, late` allows 4 billion
-  cycles, as does a length that's worked out in a register once its time has passed. `sleep` is the
-  same. Treating 2^31 and above as "already over" would catch that, and halve the longest budget.
 - **What should a wait do when its time has already passed?** A wrapping clock can't tell a time
   that's just behind it from one that's almost a whole lap ahead, so carrying on could run code
   early. Here `until` never carries on: it branches to a label that the firmware names for being
@@ -31,6 +28,7 @@
 6. My firmware never sees an input before it arrives, and none is lost or read twice.
 7. Bad firmware is refused or faults. It never crashes the program that's trying it, short of using
    up its memory.
+8. A budget whose time had passed when it opened is never reported as met, and nothing in it is sent.
 
 ## Other rules
 - Inputs may be given in any order. Those on one channel for the same cycle are read in the order

@@ -72,10 +72,10 @@ cycles from 0 to 2^62, but firmware's clock shows only the low 32 bits.
 | Instruction | Cost | What it does |
 |-|-|-|
 | `time rd` | 1 | Reads the clock. |
-| `sleep v` | 1 | Waits for v more cycles. |
+| `sleep v` | 1 | Waits for v more cycles, which can be up to 2^32 − 1. |
 | `until v, late` | 1 | Waits until the clock shows v. If that has passed, it goes to `late` at once, and so it does if v is 2^31 or more cycles ahead, which looks the same. |
 | `slot ra, v` | 1 | Waits until v cycles into a frame of ra cycles. Frames start from cycle 0, and a wrap doesn't shift them. |
-| `budget v, handler` | 1 | Opens a budget that ends v cycles later. |
+| `budget v, handler` | 1 | Opens a budget that ends v cycles later, which can be up to 2^31 − 1. A v of 2^31 or more counts as negative, and traps at once. Its `wanted` is then 2^32 − v cycles before it opened. |
 | `deadline v, handler` | 1 | Opens a budget that ends when the clock shows v. A time that `until` would call late traps at once. |
 | `end` | 1 | Closes the innermost budget. |
 | `slack rd` | 1 | Reads the cycles that are left in it. |

@@ -43,7 +43,7 @@ const radio = """
   """
 
 const echo = "again: recv r1, 0\n send r1, 0\n jump again"
-const nest = "budget 30_000_000, done\n deeper: budget -1, 0\n jump deeper\n done: halt"
+const nest = "budget 30_000_000, done\n deeper: budget 0x7fff_ffff, 0\n jump deeper\n done: halt"
 
 data WrongAnswer {}
 

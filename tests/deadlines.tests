@@ -57,7 +57,7 @@ test "a loop that never ends is trapped" {
 }
 
 test "an inner budget can't extend the deadline around it" {
-  inner = each("budget 100", "budget -1", "deadline 100")
+  inner = each("budget 100", "budget 0x7fff_ffff", "deadline 100")
   report = run("budget 20, outer | {inner}, inner | sleep 50 | end | end | halt | {handlers}")
   expect traps(report) == [(1, 21)]
   expect outcomes(report) == [(:discarded, 0), (:missed, 0)]
@@ -150,6 +150,7 @@ test "end and slack need a budget" {
 }
 
 test "budgets nest to any depth" {
-  report = run("budget 30_000, outer | deeper: budget -1, inner | jump deeper | {handlers}")
+  report =
+    run("budget 30_000, outer | deeper: budget 0x7fff_ffff, inner | jump deeper | {handlers}")
   expect stamps(report) == [30_005] and report.budgets.size == 10_001
 }
