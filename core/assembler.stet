@@ -1,5 +1,6 @@
 // Turns assembly into a program's bytes. README.md describes the syntax.
 
+import ./clock
 import ./instructions { Instruction, Op, Register, max_instructions }
 
 // The first line is 1.
@@ -15,6 +16,7 @@ pub type Mistake =
   | bad_register(Text)
   | bad_value(Text)
   | out_of_range(Text)
+  | bad_length(Text, u32)  // The number is the longest that's allowed.
   | bad_target(Text)
   | writes_r0
   | too_long
@@ -30,6 +32,7 @@ BadAssembly is Shown {
       :bad_register(word) => "'{word}' isn't one of the registers r0 to r15"
       :bad_value(text) => "'{text}' isn't a value that can go here"
       :out_of_range(text) => "'{text}' doesn't fit in 32 bits"
+      :bad_length(text, longest) => "'{text}' isn't a length from 0 to {longest} cycles"
       :bad_target(text) => "'{text}' isn't the address of an instruction"
       :writes_r0 => "r0 is always 0, and can't be written"
       :too_long => "the program has more than {max_instructions} instructions"
@@ -123,7 +126,12 @@ fn read_instruction(text: Str, names: Names, program_size: Size) -> Instruction 
   }
 
   if op.shape.has_value {
-    value = read_value(operands.pop() else fail wrong_operands(op), names)
+    operand = operands.pop() else fail wrong_operands(op)
+    value = read_value(operand, names)
+    if value.register is none and longest_length(op) is some(longest) {
+      if not (0 <= value.constant <= longest) { fail :bad_length(operand, longest) }
+    }
+
     instruction.right = value.register else 0
     instruction.constant = u32.wrap(value.constant)  // This is two's complement.
   }
@@ -136,6 +144,13 @@ fn read_instruction(text: Str, names: Names, program_size: Size) -> Instruction 
 
   if not operands.is_empty() { fail wrong_operands(op) }
   instruction
+}
+
+// Returns none if the instruction's value isn't a length of time.
+table longest_length(op: Op) -> u32? {
+  :sleep  => clock.lap - 1
+  :budget => clock.lap / 2 - 1
+  else    => none
 }
 
 fn wrong_operands(op: Op) -> Mistake {

@@ -64,6 +64,32 @@ test message_for {
   "set r0, 1"              => "line 1: r0 is always 0, and can't be written"
 }
 
+fn message_before_halt(line: Str) -> Text { message_for("{line}\nh: halt") }
+
+test message_before_halt {
+  "budget 100 - 200, h"   => "line 1: '100 - 200' isn't a length from 0 to 2147483647 cycles"
+  "budget 2147483648, h"  => "line 1: '2147483648' isn't a length from 0 to 2147483647 cycles"
+  "sleep 5 - 10"          => "line 1: '5 - 10' isn't a length from 0 to 4294967295 cycles"
+  "back = -1\nsleep back" => "line 2: 'back' isn't a length from 0 to 4294967295 cycles"
+  "budget 4294967296, h"  => "line 1: '4294967296' doesn't fit in 32 bits"
+  "budget 0, h"           => "no mistake"
+  "budget 2147483647, h"  => "no mistake"
+  "budget r1 - 20, h"     => "no mistake"
+  "sleep r1 - 20"         => "no mistake"
+  "sleep 5 - 10 + 5"      => "no mistake"
+  "sleep 4294967295"      => "no mistake"
+}
+
+test "a length is refused exactly when it has no register and is out of range" (size: u32) {
+  n = each(Int(size), -Int(size))
+  expect (assemble("sleep {n}") succeeds) == (n >= 0)
+  expect (assemble("budget {n}, 0") succeeds) == (0 <= n < 1 << 31)
+
+  // With a register, even r0, it's assembled. So is a time on the clock.
+  other = each("sleep {n} + r0", "budget {n} + r0, 0", "until {n}, 0", "deadline {n}, 0")
+  expect code_of(other)[0].constant == u32.wrap(n)
+}
+
 test "the longest program is assembled, and a longer one is refused" {
   expect assemble("halt\n".repeat(65_535) + "last: jump last").size == 65_536 * 8
   expect assemble("halt\n".repeat(65_537)) fails BadAssembly { line: 65_537, mistake: :too_long }

@@ -138,6 +138,14 @@ test "the longest budget is 2^31 - 1 cycles, and a length of one more is negativ
   expect negative.state == :halted and negative.cycle == 3
 }
 
+test "a negative length that the assembler would refuse still loads as bytes" {
+  budget: List<u8> = [0x60, 0, 1, 0, 0x9c, 0xff, 0xff, 0xff]  // budget -100, 1
+  sleep: List<u8> = [0x51, 0, 0, 0, 0xfb, 0xff, 0xff, 0xff]   // sleep -5
+  report = punctual.run(budget + sleep + punctual.assemble("halt"), [], until: 2 * lap)
+  expect outcomes(report) == [(:missed, 0)] and report.budgets[0].wanted == -99
+  expect report.state == :halted and report.cycle == lap - 2
+}
+
 test "budgets that are still open are reported with the time that they have left" {
   source = "budget 100, 0 | budget 50, 0 | sleep 20 | halt"
   expect run(source, until: 10).open_budgets.map(budget => budget.slack) == [91, 42]

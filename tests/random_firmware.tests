@@ -8,8 +8,9 @@ const length = 400
 // Some of these put a wrap, half a lap or the last possible cycle inside the run.
 const starts: List<Int> = [0, lap / 2 - 90, lap - 5, lap - 90, 7 * lap - 200, (1 << 62) - length]
 
-// D is a register to write, R one to read, N a small number, V any value, T a time near the run, C
-// a channel, A an address in memory and L a label. A line is repeated to make it likelier.
+// D is a register to write, R one to read, N a small number, X any number, V any value, T a time
+// near the run, C a channel, A an address in memory and L a label. A line is repeated to make it
+// likelier.
 const templates = """
   set D, V|add D, R, V|sub D, R, V|mul D, R, V|div D, R, V|rem D, R, V|and D, R, V|or D, R, V
   xor D, R, V|shl D, R, N|shr D, R, N|load D, A|loadb D, A|store R, A|storeb R, A
@@ -17,7 +18,8 @@ const templates = """
   send R, C|send R, C|send R, C|recv D, C|recv D, C|poll D, C|poll D, C
   time D|time D|sleep N|sleep N|until T, L|until T, L|until R + N, L|slot r5, N|slot r5, N
   budget N, L|budget N, L|budget N, L|budget N, L|budget N + N + N, L|budget N + N + N, L
-  budget V, L|deadline T, L|deadline T, L|deadline R + N, L|end|end|end|slack D
+  budget R + N, L|budget R - N, L|budget R + X, L
+  deadline T, L|deadline T, L|deadline R + N, L|end|end|end|slack D
   """
 
 type Trial { source: Text, program: List<u8>, inputs: List<Input>, start: Int }
@@ -34,7 +36,8 @@ fn fill_in(edit rng: Rng, template: Str, start: Int, size: Int) -> Text {
       'D' => "r{1 + rng.below(4)}"
       'R' => "r{rng.below(6)}"
       'N' => "{rng.below(36)}"
-      'V' => fill_in(edit rng, pick(edit rng, "N|R|R + N|R - N|-N|{rng.below(lap)}"), start, size)
+      'X' => "{rng.below(lap)}"
+      'V' => fill_in(edit rng, pick(edit rng, "N|R|R + N|R - N|-N|X"), start, size)
       'T' => "{(start + rng.below(length) + if rng.below(9) == 0 { lap / 2 } else { 0 }) % lap}"
       'C' => if rng.below(40) == 0 { "256" } else { "{rng.below(2)}" }
       'A' => if rng.below(9) == 0 { "{65_530 + rng.below(7)}" } else { "{rng.below(6)}" }

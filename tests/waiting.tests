@@ -14,6 +14,11 @@ test "sleep waits for any 32-bit number of cycles" (cycles: u32) {
   expect stamps(run("sleep {cycles} | send r0, 0 | halt", start)) == [start + 1 + cycles + 4]
 }
 
+test "a sleep never ends early, even if its length was meant to be negative" {
+  report = run("set r1, -5 | sleep r1 | halt", until: 1 << 33)
+  expect report.state == :halted and report.cycle == 4_294_967_294
+}
+
 test "until ends on the exact cycle, on either side of a wrap" {
   start = each(0, lap / 2 - 3, lap - 100, lap - 3, lap - 2, lap, 1000 * lap - 7)
   ahead = each(0, 1, 2, 99, 100, lap / 2 - 1)
@@ -48,12 +53,12 @@ test "a slot has to be inside its frame" {
 }
 
 test "a thousand laps of waiting take two thousand instructions" {
-  report = run("again: sleep -3 | jump again", until: 1000 * lap)
+  report = run("again: sleep {lap - 3} | jump again", until: 1000 * lap)
   expect report.executed == 2000 and report.cycle == 1000 * lap
 }
 
 test "a wait can reach past the last cycle that can be simulated" {
-  wait = each("sleep -1", "until 1000, again", "slot r1, 0")
+  wait = each("sleep {lap - 1}", "until 1000, again", "slot r1, 0")
   report = run("set r1, -1 | again: {wait} | jump again", start: last_cycle - each(1..6))
   expect report.state == :running and report.cycle == last_cycle
 }
