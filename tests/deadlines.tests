@@ -162,3 +162,28 @@ test "budgets nest to any depth" {
     run("budget 30_000, outer | deeper: budget 0x7fff_ffff, inner | jump deeper | {handlers}")
   expect stamps(report) == [30_005] and report.budgets.size == 10_001
 }
+
+test "firmware that forgets an end faults when it would open a 257th budget" {
+  opening = each("budget", "deadline")
+  report = run("a: {opening} 2000000000, a | jump a", until: 30_000_000)
+  expect "{report.state}" == "faulted(too_deep)"
+  expect report.cycle == 769 and report.address == 0 and report.executed == 512
+  expect report.open_budgets.size == 256 and report.budgets.is_empty()
+}
+
+test "a deadline that comes before the 257th budget traps it instead" {
+  rest = "a: budget 2000000000, a | jump a | late: halt"
+  trapped = run("budget 765, late | {rest}", until: 10_000)
+  expect outcomes(trapped) == List.filled(255, (Outcome.discarded, 0)) + [(:missed, 0)]
+  expect trapped.budgets.all(budget => budget.deadline == 766)
+  expect trapped.state == :halted and trapped.cycle == 767
+
+  faulted = run("budget 766, late | {rest}", until: 10_000)
+  expect "{faulted.state}" == "faulted(too_deep)"
+  expect faulted.cycle == 767 and faulted.address == 1
+}
+
+test "budgets that were missed don't count toward the limit" {
+  report = run("a: budget 5, a | sleep 9", until: 6000)
+  expect report.state == :running and outcomes(report) == List.filled(1000, (Outcome.missed, 0))
+}
