@@ -43,6 +43,8 @@ pub fn run(program: [u8], inputs: [Input], until: Cycle, start: Cycle = 0) -> Re
       and nesting.are_distinct(result.all_budgets())
   }
 
+  claim if succeeds { result.open_budgets.size <= 256 }
+
   // A budget whose time had passed when it opened is never reported as met.
   claim if succeeds {
     every budget in result.budgets { budget.outcome is not :met or budget.opened < budget.wanted }

@@ -30,8 +30,12 @@ pub data Budget {
 
 pub data OpenBudget { address: Size, handler: u16, opened: Cycle, wanted: Int, deadline: Upcoming }
 
+// This many budgets can be open at once.
+pub const max_open = 256
+
 // The outermost budget is first.
 pub type Budgets { pub readonly stack: List<OpenBudget> = [] }
+  claim @stack.size <= max_open
   // No budget ends later than any that's around it.
   claim every inner in 0..@stack.size {
     every outer in 0..inner { @stack[inner].deadline <= @stack[outer].deadline }

@@ -137,8 +137,14 @@ pub fn Processor.run_until(edit self, last: Cycle) -> Report {
   claim is_explained(old self, self, @trace, result.outputs, result.budgets)
   claim result.address == @core.pc and result.executed == @core.executed
   claim result.registers == @core.registers
-  claim @outputs.is_empty() and @ended.is_empty()
   claim @budgets.is_snapshot(result.open_budgets, result.cycle, @core.pc)
+
+  // Nothing that's kept for the next call can keep growing, whatever the firmware does.
+  claim @outputs.is_empty() and @ended.is_empty() and @budgets.stack.size <= 256
+  claim @code == old @code
+  claim every channel in 0..256 {
+    @inbox.unread(channel).size <= (old @inbox).unread(channel).size
+  }
 
   @simulate(last)
   simulated = max(last, @simulated else 0)
