@@ -1,10 +1,6 @@
 # Notes
 
 ## Open questions
-- **Should there be a limit on how deeply budgets nest?** There's none, so rule 7 has an exception:
-  firmware that forgets an `end` can use up the caller's memory. `a: budget -1, a` and `jump a` take
-  1 GB in 30 million cycles, and wouldn't trap for 4 billion. A limit, with a fault of its own, would
-  stop that, but the spec gives no number. How deep do the radio's developers need to go?
 - **Should a run have a limit on its instructions?** It only has one on cycles, so firmware that spins
   or polls, with a distant `until`, keeps the caller busy for about 2 s for each billion cycles.
 - **What should a wait do when its time has already passed?** A wrapping clock can't tell a time
@@ -26,9 +22,10 @@
 5. Skipping an idle wait changes nothing: every stamp and slack is what it would be if I had counted
    each cycle.
 6. My firmware never sees an input before it arrives, and none is lost or read twice.
-7. Bad firmware is refused or faults. It never crashes the program that's trying it, short of using
-   up its memory.
+7. Bad firmware is refused or faults, and never crashes the program that's trying it. When I run it in
+   pieces, it can't make memory keep growing from one piece to the next.
 8. A budget whose time had passed when it opened is never reported as met, and nothing in it is sent.
+9. No more than 256 budgets are ever open.
 
 ## Other rules
 - Inputs may be given in any order. Those on one channel for the same cycle are read in the order
@@ -40,6 +37,7 @@
   `add_inputs` then counts every cycle up to the one asked for as simulated.
 - An instruction faults as it finishes, so a deadline that comes first traps it instead. Running
   outside the program faults at once, even on a deadline's cycle.
+- A 257th budget faults even if its time has passed. Budgets that have ended, in any way, don't count.
 - Halting or faulting leaves budgets open. They're reported with the slack that they had then.
 - A program is refused before it runs if any instruction, reached or not, has an unknown opcode, writes
   to r0 or a register that doesn't exist, or names a label outside the program. Unused fields are

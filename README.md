@@ -49,9 +49,8 @@ A `Report` has the `outputs`, the `budgets` that ended (`met`, `missed` or `disc
 `open_budgets`, the `state` (`running`, `halted` or `faulted`) and the `registers`.
 
 Run a long stretch in pieces. A report holds every event, and only waits are skipped, so firmware that
-spins in a loop is run an instruction at a time, all the way to `until`. Pieces don't help with firmware
-that keeps opening budgets and never ends them. Each takes about 100 bytes, and is in every report until
-it ends, so check the size of `open_budgets` as you go.
+spins in a loop is run an instruction at a time, all the way to `until`. Firmware can't make a processor
+grow from one piece to the next. Only the inputs that you add can, since each is kept until it's read.
 
 [demo/](demo/main.stet) has two machines that share a radio while their clocks wrap, and is a good
 place to start. To see it, run `stet build demo/main.stet -o tmp/demo && tmp/demo`.
@@ -92,14 +91,16 @@ cycles from 0 to 2^62, but firmware's clock shows only the low 32 bits.
 | `jump label`, `call label`, `goto v` | 2 | Jumps. `call` leaves the next address in r15, so `goto r15` returns. |
 | `halt` | 1 | Stops. |
 
-**Budgets** nest to any depth. Each gets the deadline that it asks for, or the one around it if that's
+**Budgets** nest up to 256 deep. Each gets the deadline that it asks for, or the one around it if that's
 sooner, and its `end` has to finish by then. Otherwise, on the deadline's own cycle, the instruction
 that's under way is abandoned, every budget with that deadline is closed, and the handler of the
 outermost of them starts. A handler is ordinary code that's still inside any budgets further out. It
 doesn't return, and needs no `end` for its own budget.
 
 **A fault** stops the processor. The faults are running outside the program, an address outside memory,
-dividing by zero, a channel above 255, a slot outside its frame, and `end` or `slack` with no budget.
+dividing by zero, a channel above 255, a slot outside its frame, `end` or `slack` with no budget, and
+`too_deep`, which is a `budget` or `deadline` when 256 are open already. That one opens nothing, and the
+256 are reported as open.
 
 **In assembly,** `;` starts a comment, `name:` is a label and `name = 1000` is a constant, which can use
 the names above it. Numbers are decimal or `0x` hex, and can be joined by `+` and `-`. A length with no

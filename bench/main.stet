@@ -43,7 +43,16 @@ const radio = """
   """
 
 const echo = "again: recv r1, 0\n send r1, 0\n jump again"
-const nest = "budget 30_000_000, done\n deeper: budget 0x7fff_ffff, 0\n jump deeper\n done: halt"
+
+// Opens 256 budgets, which expire together, 40,000 times over.
+const nest = """
+  again:   budget 765, expired
+  deeper:  budget 0x7fff_ffff, 0
+           jump deeper
+  expired: add r1, r1, 1
+           blt r1, 40_000, again
+           halt
+  """
 
 data WrongAnswer {}
 
@@ -52,7 +61,7 @@ fn main() {
   measure("a day of radio frames", run_for_a_day)
   measure("10 million inputs, out of order", echo_shuffled_inputs)
   measure("a million replies, among a million inputs", echo_replies)
-  measure("10 million nested budgets", expire_deep_nest)
+  measure("10 million budgets, nested 256 deep", expire_deep_nests)
   measure("the longest program", run_longest_program)
 }
 
@@ -115,9 +124,9 @@ fn echo_replies() -> Int {
   executed
 }
 
-fn expire_deep_nest() -> Int {
+fn expire_deep_nests() -> Int {
   report = punctual.run(punctual.assemble(nest), [], forever)
-  if report.budgets.count(budget => budget.outcome == :discarded) != 10_000_000 {
+  if report.budgets.count(budget => budget.outcome == :discarded) != 40_000 * 255 {
     fail WrongAnswer {}
   }
 

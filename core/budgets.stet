@@ -31,7 +31,7 @@ pub data Budget {
 pub data OpenBudget { address: Size, handler: u16, opened: Cycle, wanted: Int, deadline: Upcoming }
 
 // This many budgets can be open at once.
-pub const max_open = 256
+const max_open = 256
 
 // The outermost budget is first.
 pub type Budgets { pub readonly stack: List<OpenBudget> = [] }
@@ -47,6 +47,8 @@ pub type Budgets { pub readonly stack: List<OpenBudget> = [] }
 
 pub fn Budgets.new() -> Budgets { Budgets {} }
 
+pub fn Budgets.is_full(self) -> Bool { @stack.size == max_open }
+
 // Returns the earliest deadline of any open budget.
 pub fn Budgets.deadline(self) -> Upcoming? {
   claim (result is none) == @stack.is_empty()
@@ -61,6 +63,7 @@ pub fn Budgets.deadline(self) -> Upcoming? {
 // Opens a budget inside all the others. If the deadline that it wants has passed, it expires now.
 pub fn Budgets.open(edit self, address: Size, handler: u16, now: Cycle, wanted: Int) {
   require wanted <= now + clock.lap
+  proved require not @is_full()
   proved require every budget in @stack { budget.opened < now }
 
   // The budgets around it are left as they were, and it gets all the time that they allow.

@@ -15,6 +15,7 @@ pub type Fault =
   | bad_channel
   | bad_slot
   | no_budget
+  | too_deep
 
 pub data Datapath {
   // The instruction at pc starts on this cycle.

@@ -344,6 +344,7 @@ fn Processor.take_effect(edit self, instruction: Instruction) -> Size fails Faul
     :sleep => {}
     :until => if clock.reading(now) != value { return instruction.target }
     :slot => if value >= @core.left(instruction) { fail :bad_slot }
+    :budget | :deadline if @budgets.is_full() => fail :too_deep
     :budget => @budgets.open(pc, instruction.target, now, now + i32.wrap(value))
     :deadline => @budgets.open(pc, instruction.target, now, clock.nearest_cycle(value, now))
     :end => @ended.push(@budgets.close(now, pc) else fail :no_budget)

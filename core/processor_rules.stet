@@ -144,6 +144,7 @@ spec fn Processor.state_after(self, instruction: Instruction) -> State {
     :send | :recv | :poll if value > 255 => :faulted(:bad_channel)
     :slot if value >= @core.left(instruction) => :faulted(:bad_slot)
     :end | :slack if @budgets.stack.is_empty() => :faulted(:no_budget)
+    :budget | :deadline if @budgets.stack.size >= 256 => :faulted(:too_deep)
     else => :running
   }
 }

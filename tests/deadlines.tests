@@ -157,16 +157,23 @@ test "end and slack need a budget" {
   expect run(each("end", "slack r1")).state == :faulted(:no_budget)
 }
 
-test "budgets nest to any depth" {
-  report =
-    run("budget 30_000, outer | deeper: budget 0x7fff_ffff, inner | jump deeper | {handlers}")
-  expect stamps(report) == [30_005] and report.budgets.size == 10_001
+test "budgets nest 256 deep, and don't count once they've been met or discarded" {
+  inner = "budget 0x7fff_ffff, inner |".repeat(255)
+  expired = run("again: budget 300, again | {inner} sleep 99 | {handlers}", until: 3 * 301)
+  expect expired.state == :running and expired.budgets.size == 3 * 256
+
+  ends = "end |".repeat(256)
+  met = run("again: budget 600, outer | {inner} {ends} jump again | {handlers}", until: 3 * 514)
+  expect met.state == :running and met.budgets.count(budget => budget.outcome == :met) == 3 * 256
+
+  report = run("budget 30_000, outer | {inner} spin: jump spin | {handlers}")
+  expect stamps(report) == [30_005] and report.budgets.size == 256
 }
 
 test "firmware that forgets an end faults when it would open a 257th budget" {
   opening = each("budget", "deadline")
   report = run("a: {opening} 2000000000, a | jump a", until: 30_000_000)
-  expect "{report.state}" == "faulted(too_deep)"
+  expect report.state == :faulted(:too_deep)
   expect report.cycle == 769 and report.address == 0 and report.executed == 512
   expect report.open_budgets.size == 256 and report.budgets.is_empty()
 }
@@ -179,11 +186,18 @@ test "a deadline that comes before the 257th budget traps it instead" {
   expect trapped.state == :halted and trapped.cycle == 767
 
   faulted = run("budget 766, late | {rest}", until: 10_000)
-  expect "{faulted.state}" == "faulted(too_deep)"
+  expect faulted.state == :faulted(:too_deep)
   expect faulted.cycle == 767 and faulted.address == 1
 }
 
 test "budgets that were missed don't count toward the limit" {
   report = run("a: budget 5, a | sleep 9", until: 6000)
   expect report.state == :running and outcomes(report) == List.filled(1000, (Outcome.missed, 0))
+}
+
+test "a 257th budget faults even if its time has passed" {
+  last = each("budget 0", "budget r0 - 1", "deadline 0")
+  report = run("budget 1000, 0 |".repeat(256) + "{last}, 0 | halt")
+  expect report.state == :faulted(:too_deep) and report.address == 256 and report.cycle == 257
+  expect report.open_budgets.size == 256 and report.budgets.is_empty()
 }

@@ -163,6 +163,7 @@ fn Model.execute(edit self, fields: Fields) fails Fault {
   if opcode is 0x40..=0x42 and value > 255 { fail :bad_channel }
   if opcode == 0x53 and value >= left { fail :bad_slot }
   if opcode is 0x62 | 0x63 and @timers.is_empty() { fail :no_budget }
+  if opcode is 0x60 | 0x61 and @timers.size + 1 > 256 { fail :too_deep }
 
   var next = @report.address + 1, answer: Int? = none
   match opcode {

@@ -29,7 +29,7 @@ fn pick(edit rng: Rng, choices: Str) -> Text {
   options[rng.below(options.size)]
 }
 
-fn fill_in(edit rng: Rng, template: Str, start: Int, size: Int) -> Text {
+fn fill_in(edit rng: Rng, template: Str, start: Int, first: Int, size: Int) -> Text {
   var line = ""
   for letter in template.chars {
     line.add(match letter {
@@ -37,11 +37,11 @@ fn fill_in(edit rng: Rng, template: Str, start: Int, size: Int) -> Text {
       'R' => "r{rng.below(6)}"
       'N' => "{rng.below(36)}"
       'X' => "{rng.below(lap)}"
-      'V' => fill_in(edit rng, pick(edit rng, "N|R|R + N|R - N|-N|X"), start, size)
+      'V' => fill_in(edit rng, pick(edit rng, "N|R|R + N|R - N|-N|X"), start, first, size)
       'T' => "{(start + rng.below(length) + if rng.below(9) == 0 { lap / 2 } else { 0 }) % lap}"
       'C' => if rng.below(40) == 0 { "256" } else { "{rng.below(2)}" }
       'A' => if rng.below(9) == 0 { "{65_530 + rng.below(7)}" } else { "{rng.below(6)}" }
-      'L' => "{rng.below(size)}"
+      'L' => "{first + rng.below(size)}"
       else => "{letter}"
     })
   }
@@ -52,12 +52,17 @@ fn fill_in(edit rng: Rng, template: Str, start: Int, size: Int) -> Text {
 fn new_trial(edit rng: Rng) -> Trial {
   start = starts[rng.below(starts.size)]
   size = 4 + rng.below(20)
-  var source = "set r5, 35\nbudget {rng.below(2 * length)}, {rng.below(size)}\n"
+
+  // Some firmware first opens nearly all the budgets that it can, or it would never reach the
+  // limit.
+  first = if rng.below(8) == 0 { 250 + rng.below(7) } else { 0 }
+  var source = "deadline {(start + 300 + rng.below(length)) % lap}, {first}\n".repeat(first)
+  source.add("set r5, 35\nbudget {rng.below(2 * length)}, {first + rng.below(size)}\n")
   for _ in 2..size {
-    source.add(fill_in(edit rng, pick(edit rng, templates), start, size) + "\n")
+    source.add(fill_in(edit rng, pick(edit rng, templates), start, first, size) + "\n")
   }
 
-  if rng.below(8) > 0 { source.add("jump 1") }
+  if rng.below(8) > 0 { source.add("jump {first + 1}") }
 
   inputs = List.filled_by(rng.below(24), i => {
     Input { at: start + 5 * rng.below(length / 5), channel: u8(rng.below(2)), value: u32(i) }
