@@ -38,6 +38,11 @@ test "a negative constant can be added or subtracted" {
   expect code_of("back = -4\nset r1, 10 - back")[0].constant == 14
 }
 
+test "a comment ends at a lone CR, which counts as one line" {
+  expect code_of("set r1, 7 ; first\rsend r1, 0\nhalt").map(it => it.op) == [:set, :send, :halt]
+  expect message_for("halt\rhalt\r\noops") == "line 3: there's no instruction called 'oops'"
+}
+
 test message_for {
   ""                       => "no mistake"
   "halt\n\nfly r1"         => "line 3: there's no instruction called 'fly'"

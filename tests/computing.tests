@@ -53,6 +53,11 @@ test "an output is stamped with the cycle on which its instruction finishes" {
     == [Output { at: 105, channel: 255, value: 7 }, Output { at: 109, channel: 7, value: 0 }]
 }
 
+test "a send isn't lost after a comment that ends in a lone CR" {
+  expect run("set r1, 7 ; first\rsend r1, 0\nhalt").outputs
+    == [Output { at: 5, channel: 0, value: 7 }]
+}
+
 // Returns the state, with its address and cycle.
 fn ending(source: Str) -> Text {
   report = run(source)
