@@ -43,6 +43,36 @@ test "a comment ends at a lone CR, which counts as one line" {
   expect message_for("halt\rhalt\r\noops") == "line 3: there's no instruction called 'oops'"
 }
 
+table Ending | text: Str {
+  lf         | "\n"
+  cr_lf      | "\r\n"
+  cr         | "\r"
+}
+
+type Line = blank | comment | instruction | commented_instruction
+
+test "every instruction is kept, and every line counted once, however the lines end" (
+  lines: List<(Line, Ending)>,
+) {
+  var source: Text = each("", "\u{feff}"), expected = List<Instruction>()
+  for i, (line, ending) in lines {
+    if line is :instruction | :commented_instruction {
+      source.add("set r1, {i}")
+      expected.push(Instruction { op: :set, result: 1, constant: u32(i) })
+    }
+
+    if line is :comment | :commented_instruction { source.add("; halt") }
+
+    // With nothing between them, these two endings would be one CR LF.
+    if source.ends_with("\r") and ending is :lf { source.add(" ") }
+    source.add(ending.text)
+  }
+
+  expect code_of(source) == expected
+  expect message_for(source + "oops")
+    == "line {lines.size + 1}: there's no instruction called 'oops'"
+}
+
 test message_for {
   ""                       => "no mistake"
   "halt\n\nfly r1"         => "line 3: there's no instruction called 'fly'"
