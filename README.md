@@ -102,10 +102,10 @@ dividing by zero, a channel above 255, a slot outside its frame, `end` or `slack
 `too_deep`, which is a `budget` or `deadline` when 256 are open already. That one opens nothing, and the
 256 are reported as open.
 
-**In assembly,** `;` starts a comment, `name:` is a label and `name = 1000` is a constant, which can use
-the names above it. Numbers are decimal or `0x` hex, and can be joined by `+` and `-`. A length with no
-register in it is refused unless it's from 0 to 2^32 − 1 for `sleep`, or from 0 to 2^31 − 1 for `budget`.
-The same instructions still load if they're given as bytes.
+**In assembly,** a line ends with LF, CR LF or a lone CR. `;` starts a comment, `name:` is a label and
+`name = 1000` is a constant, which can use the names above it. Numbers are decimal or `0x` hex, and can
+be joined by `+` and `-`. A length with no register in it is refused unless it's from 0 to 2^32 − 1 for
+`sleep`, or from 0 to 2^31 − 1 for `budget`. The same instructions still load if they're given as bytes.
 
 ## What's proved
 

@@ -56,8 +56,10 @@ const signs = ascii_set("+-")
 const blanks = ascii_set(" \t")
 
 pub fn assemble(source: Str) -> List<u8> fails BadAssembly {
+  // `lines` doesn't take a lone CR for the end of a line.
+  with_lf = source.replace("\r\n", "\n").replace("\r", "\n")
   var names = Names(), statements = List<Statement>()
-  for index, whole_line in source.lines() {
+  for index, whole_line in with_lf.lines() {
     line = index + 1
     text = read_definitions(whole_line.cut(';').0, statements.size, edit names) catch mistake {
       fail BadAssembly { line, mistake }
