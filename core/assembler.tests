@@ -99,6 +99,24 @@ test message_for {
   "set r0, 1"              => "line 1: r0 is always 0, and can't be written"
 }
 
+test "a number that's too large doesn't fit in 32 bits, however many digits it has" {
+  number = each(
+    "99999999999999999999",
+    "0xffffffffffffffffff",
+    "9_223_372_036_854_775_808",
+    "0x10000000000000000",
+    "1" + "0".repeat(1000),
+  )
+
+  expect message_for("set r1, {number}") == "line 1: '{number}' doesn't fit in 32 bits"
+  expect message_for("size = 1 - {number}") == "line 1: '{number}' doesn't fit in 32 bits"
+  expect message_for("set r1, {number}z") == "line 1: '{number}z' isn't a value that can go here"
+}
+
+test "leading zeros don't make a number too large" {
+  expect code_of("set r1, {each("", "0x")}{"0".repeat(1000)}7")[0].constant == 7
+}
+
 fn message_before_halt(line: Str) -> Text { message_for("{line}\nh: halt") }
 
 test message_before_halt {
