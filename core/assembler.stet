@@ -205,6 +205,6 @@ fn read_term(word: Str, names: Names) -> Number? fails Mistake {
   if is_name(word) { return names.get(word) else fail :unknown_name(word) }
 
   radix = if word.starts_with("0x") { 16 } else { 10 }
-  number = try word.trim_prefix("0x").replace("_", "").parse_digits(radix)
+  number = try word.trim_prefix("0x").replace("_", "").parse_size_clamped(radix)
   Number.of(number) else fail :out_of_range(word)
 }
