@@ -1,16 +1,7 @@
 # Notes
 
 ## Open questions
-- **Should a run have a limit on its instructions?** It only has one on cycles, so firmware that spins
-  or polls, with a distant `until`, keeps the caller busy for about 2 s for each billion cycles.
-- **What should a wait do when its time has already passed?** A wrapping clock can't tell a time
-  that's just behind it from one that's almost a whole lap ahead, so carrying on could run code
-  early. Here `until` never carries on: it branches to a label that the firmware names for being
-  late. So it does for a time that's 2^31 or more cycles ahead, which is 21 s at 100 MHz, and a
-  `deadline` that far ahead traps at once. Is that what the radio's developers want?
-- **Is work that ends on the deadline's own cycle on time?** Here it is, with a slack of 0.
-- **Should entering a handler cost anything?** "On the very cycle" is taken literally, so it's free,
-  and the instruction that was under way is abandoned.
+None.
 
 ## Rules that must always hold
 1. An inner budget can never extend the deadline around it.
@@ -28,9 +19,14 @@
 9. No more than 256 budgets are ever open.
 
 ## Other rules
+- A run has no limit on instructions. Its last cycle bounds it.
+- Work that ends on the deadline's own cycle is on time, with a slack of 0.
+- Entering a handler costs nothing.
 - Inputs may be given in any order. Those on one channel for the same cycle are read in the order
   given, and one from before `start` is already waiting.
 - A `recv` with no input to come and no budget around it waits for good, and the state stays `running`.
+- An input is kept until it's read, as rule 6 needs, and so is one that's added after a halt or a fault.
+  Rule 7 doesn't count the memory of the inputs that I add.
 - If one input in a call of `add_inputs` is too late, none of them is added.
 - A `run_until` for a cycle that's already been simulated does nothing. One for a cycle before `start`
   runs no instruction, and reports `start` as its cycle. Either way, and after a halt or a fault too,

@@ -124,6 +124,13 @@ For every program and input, and for each call of `run` or `run_until`:
   the missed one named.
 - **Each budget is reported once,** as ended or as still open. Only an `end` or a trap closes one. A met
   budget's slack is the time that it had left, which is never negative, and an expired one's is 0.
+- **A budget that's already over is never met.** If its length is 0 or negative, or its `deadline` has
+  passed, no instruction finishes inside it, so nothing in it is sent.
+- **No more than 256 budgets are ever open.** A `budget` or `deadline` faults with `too_deep` exactly when
+  it finishes with 256 open, and then opens nothing.
+- **Firmware can't pile anything up between calls.** After `run_until`, a processor holds no outputs or
+  ended budgets, the same program, and no more unread inputs than before. What that comes to in bytes is
+  only tested.
 - **A trap comes on the very cycle.** Time never passes the deadline of an open budget. An instruction
   that wouldn't finish in time is trapped on that cycle, and changes no register, memory, input or
   output. One that would finish isn't.
@@ -134,7 +141,8 @@ For every program and input, and for each call of `run` or `run_until`:
 - **A run isn't cut short.** Unless the firmware halts or faults, it does all that's due by its last
   cycle. It only halts at a `halt`, only faults for a reason listed above, and then stays stopped.
 - **Every run ends,** though a distant `until` can make it take very long. No firmware, assembly or
-  input can crash the package, short of using up memory.
+  input can crash the package. That leaves out the memory for one call's report, which holds every event,
+  so keep your pieces to a size that fits.
 
 The proofs start from the decoded instructions and the costs in
 [core/instructions.stet](core/instructions.stet), and take what arithmetic and loads leave in the
@@ -150,7 +158,8 @@ to keep, and [core/nesting.stet](core/nesting.stet) has those for a report's bud
   model leaps over idle cycles, and its leaps are tested against its counting on the short runs.
 - That a run in pieces gives the same results as a run in one go, and stays quick however many inputs
   are waiting.
-- The assembler, apart from not crashing.
+- That no piece of a long run asks for more memory than its own events need.
+- The assembler, including the lengths that it refuses, apart from not crashing.
 
 One thing is checked as your program runs: it panics if it gives a cycle that's negative or above 2^62.
 Use `1 << 62` for "until it stops", and test a number from outside with `punctual.Cycle.of(n)`.
@@ -165,4 +174,4 @@ Use `1 << 62` for "until it stops", and test a number from outside with `punctua
 | A day of 10 ms radio frames at 100 MHz, with 2,011 wraps | 67 million | 0.6 s |
 | 10 million inputs, out of order | 30 million | 1.5 s |
 | A million replies, each added ahead of a timetable of a million inputs | 6 million | 0.2 s |
-| 10 million nested budgets that expire together | 20 million | 0.5 s, in 1 GB |
+| 10 million budgets that expire 256 at a time, in one report | 21 million | 0.3 s, in 0.6 GB |
