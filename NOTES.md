@@ -17,6 +17,12 @@ None.
    pieces, it can't make memory keep growing from one piece to the next.
 8. A budget whose time had passed when it opened is never reported as met, and nothing in it is sent.
 9. No more than 256 budgets are ever open.
+10. On a network, every message is reported once, as it leaves the air. Nobody hears it earlier, or
+    twice, or if it collided.
+11. Each machine does just what it would do alone, with the messages that it heard as inputs. Neither the
+    size of my pieces nor the order of the machines changes what happens.
+12. Rules 1 to 9 hold on a network too. Firmware that floods the radio or never reads it can't make
+    memory keep growing from piece to piece.
 
 ## Other rules
 - A run has no limit on instructions. Its last cycle bounds it.
@@ -38,3 +44,16 @@ None.
 - A program is refused before it runs if any instruction, reached or not, has an unknown opcode, writes
   to r0 or a register that doesn't exist, or names a label outside the program. Unused fields are
   ignored.
+
+On a network:
+- A message that a full listener loses never becomes its input, so rule 6 doesn't cover it. A message
+  that collided isn't lost by anyone, and nor is one that comes after a listener has stopped.
+- Each message is kept until it leaves the air, so a flood's memory grows for one airtime, and then stops.
+- A batch of inputs is for one machine. One for no such machine is refused even if it's empty.
+- A machine that doesn't listen can't be given inputs on the radio channel either.
+- A message from a machine with no slot is out of slot. So is one that spans two of its sender's slots,
+  which touch if they fill the frame. One can be in a slot that began before the starting cycle.
+- A slot of 100 cycles from 100 has ended once cycle 200 has been simulated. A message stamped 199 keeps
+  it from being silent, even while that's still on the air, and one stamped 200 doesn't.
+- The airtime may be longer than the frame, though no machine can then have a slot.
+- If a setup has several mistakes, the refusal gives one of them.
