@@ -120,6 +120,10 @@ pub fn Inbox.next(self, channel: u8) -> Input? {
   queue.batches[try queue.find_next()].next()
 }
 
+pub fn Inbox.count_unread(self, channel: u8) -> Int {
+  @queues[channel].batches.sum(batch => batch.unread().size)
+}
+
 // Removes and returns what `next` would return.
 pub fn Inbox.remove_next(edit self, channel: u8) -> Input? {
   claim result == (old self).next(channel)

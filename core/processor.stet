@@ -49,18 +49,18 @@ LateInput is Shown {
 }
 
 // This is when a wait for an input ends, if there's none to come.
-const no_end = Int.max_value()
+internal const no_end = Int.max_value()
 
 pub type Processor {
   code: List<Instruction>,
   core: Datapath,
   inbox: Inbox,
   budgets: Budgets = Budgets.new(),
-  state: State = :running,
+  internal readonly state: State = :running,
   simulated: Cycle? = none,
 
   // These are kept for the next report.
-  outputs: List<Output> = [],
+  internal readonly outputs: List<Output> = [],
   ended: List<Budget> = [],
 
   // What the latest call of `run_until` did.
@@ -146,10 +146,8 @@ pub fn Processor.run_until(edit self, last: Cycle) -> Report {
     @inbox.unread(channel).size <= (old @inbox).unread(channel).size
   }
 
-  @simulate(last)
-  simulated = max(last, @simulated else 0)
-  @simulated = simulated
-  cycle = if @state is :running { max(simulated, @core.now) } else { @core.now }
+  @advance(last)
+  cycle = if @state is :running { max(@simulated else 0, @core.now) } else { @core.now }
   Report {
     outputs: @outputs.take(),
     budgets: @ended.take(),
@@ -161,6 +159,21 @@ pub fn Processor.run_until(edit self, last: Cycle) -> Report {
     registers: @core.registers,
   }
 }
+
+// Does what `run_until` does, but keeps what happened for the next report.
+internal fn Processor.advance(edit self, last: Cycle) {
+  @simulate(last)
+  @simulated = max(last, @simulated else 0)
+}
+
+// Returns the cycle on which it will next do anything, unless it's given an input before then.
+internal fn Processor.next_event(self) -> Int {
+  if @state is not :running { return no_end }
+  instruction = @code.get(@core.pc) else return @core.now
+  min(@finish_cycle(instruction), @budgets.deadline() else no_end)
+}
+
+internal fn Processor.count_unread(self, channel: u8) -> Int { @inbox.count_unread(channel) }
 
 fn Processor.simulate(edit self, last: Cycle) {
   claim terminates
