@@ -13,7 +13,9 @@ import ./core/datapath
 import ./core/inbox
 import ./core/instructions
 import ./core/nesting
+import ./core/network
 import ./core/processor
+import ./core/setup
 import ./core/trace { Trace }
 
 pub type BadAssembly = assembler.BadAssembly
@@ -29,6 +31,15 @@ pub type Output = processor.Output
 pub type Processor = processor.Processor
 pub type Report = processor.Report
 pub type State = processor.State
+
+// Several machines on one shared radio.
+pub type BadInputs = network.BadInputs
+pub type BadNetwork = setup.BadNetwork
+pub type Machine = setup.Machine
+pub type Network = network.Network
+pub type NetworkReport = network.NetworkReport
+pub type Radio = setup.Radio
+pub type Slot = setup.Slot
 
 // Turns assembly into a program's bytes.
 pub fn assemble(source: Str) -> List<u8> fails BadAssembly { assembler.assemble(source) }
