@@ -36,6 +36,7 @@ pub type State = processor.State
 pub type BadInputs = network.BadInputs
 pub type BadNetwork = setup.BadNetwork
 pub type Machine = setup.Machine
+pub type Message = network.Message
 pub type Network = network.Network
 pub type NetworkReport = network.NetworkReport
 pub type Radio = setup.Radio

@@ -1,6 +1,6 @@
 // The network that most tests use. It has a press, a lathe, and a base that listens to them.
 
-import punctual { Cycle, Machine, Network, Radio, Slot }
+import punctual { Cycle, Machine, Network, NetworkReport, Radio, Slot }
 import ./helpers { program_of }
 
 pub const press = 0
@@ -25,4 +25,21 @@ pub fn machines(
     Machine { program: program_of(lathe_source), slot: Slot { first: 200, length: 100 } },
     Machine { program: program_of(base_source), listens: true },
   ]
+}
+
+pub fn run(given: [Machine], until: Cycle, start: Cycle = 0) -> NetworkReport {
+  var network = Network.new(radio, given, start)
+  network.run_until(until)
+}
+
+// Each message's stamp, with anything that went wrong with it.
+pub fn summary(report: NetworkReport) -> Text {
+  lines = report.messages.map(message => {
+    var line = "{message.at}"
+    if not message.is_in_slot { line.add(" out of slot") }
+    if message.has_collided { line.add(" collided") }
+    line
+  })
+
+  lines.join(", ")
 }
