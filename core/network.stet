@@ -1,14 +1,27 @@
 // Several processors that share a radio.
+//
+// No machine can affect another sooner than one airtime after it acts. So the listeners run in
+// rounds, each of which starts at the earliest thing that's still to be dealt with and lasts for an
+// airtime. Whatever lies between one round and the next is idle, and is skipped.
 
 import ./air { Air, Transmission }
 import ./clock { Cycle }
 import ./inbox { Input }
-import ./processor { LateInput, Report }
+import ./processor { LateInput, Report, no_end }
 import ./setup { BadNetwork, Machine, Radio }
 import ./station { Station }
 
 // A message that has left the air, which it did one airtime after its stamp, `at`.
-pub data Message { sender: Size, at: Cycle, value: u32, is_in_slot: Bool, has_collided: Bool }
+pub data Message {
+  sender: Size,
+  at: Cycle,
+  value: u32,
+  is_in_slot: Bool,
+  has_collided: Bool,
+
+  // The listeners that were too full to keep it, in the machines' order.
+  lost_by: List<Size> = [],
+}
 
 // What happened in one call of `run_until`.
 pub data NetworkReport {
@@ -32,22 +45,23 @@ BadInputs is Shown {
   }
 }
 
-pub type Network { radio: Radio, stations: List<Station>, air: Air }
+pub type Network { radio: Radio, stations: List<Station>, listeners: List<Size>, air: Air }
 
 // Loads the machines, whose first instructions will all start on the cycle `start`.
 pub fn Network.new(radio: Radio, machines: [Machine], start: Cycle = 0) -> Network
     fails BadNetwork {
   setup.check(radio, machines)
-  var stations = List<Station>()
+  var stations = List<Station>(), listeners = List<Size>()
   for index, machine in machines {
     station = Station.new(index, machine, radio, start) catch reason {
       fail :bad_program(index, reason)
     }
 
     stations.push(station)
+    if machine.listens { listeners.push(index) }
   }
 
-  Network { radio, stations, air: Air.new(radio.airtime) }
+  Network { radio, stations, listeners, air: Air.new(radio.airtime) }
 }
 
 // Adds inputs for one machine, in any order, for cycles that haven't been simulated yet. If one is
@@ -60,21 +74,50 @@ pub fn Network.add_inputs(edit self, machine: Int, inputs: [Input]) fails BadInp
 
 // Simulates every cycle up to and including `last`.
 pub fn Network.run_until(edit self, last: Cycle) -> NetworkReport {
-  for edit station in @stations { station.advance(last, edit @air) }
-
-  var messages = List<Message>()
-  while @air.first_stamp() is some(stamp) and stamp + @air.airtime <= last {
-    messages.push(@deliver_first())
+  // Nothing on the air can affect the other machines, so they run through the piece in one go.
+  for edit station in @stations {
+    if not station.listens { station.advance(last, edit @air) }
   }
 
+  var messages = List<Message>()
+  loop {
+    stamp = @earliest_possible_stamp()
+    if stamp > last - @air.airtime { break }
+
+    // This finds all that could collide with a message that has that stamp.
+    @advance_listeners(stamp + @air.airtime - 1)
+    while @air.first_stamp() == stamp { messages.push(@deliver_first()) }
+  }
+
+  @advance_listeners(last)
   var machines = List<Report>()
   for edit station in @stations { machines.push(station.report(last)) }
   NetworkReport { machines, messages }
 }
 
-// Takes the first message off the air.
+// No message that's on the air, or that a listener has yet to send, is stamped before this.
+fn Network.earliest_possible_stamp(self) -> Int {
+  var earliest = @air.first_stamp() else no_end
+  for index in @listeners { earliest = min(earliest, @stations[index].next_event) }
+  earliest
+}
+
+fn Network.advance_listeners(edit self, last: Cycle) {
+  for index in @listeners {
+    if @stations[index].next_event <= last { @stations[index].advance(last, edit @air) }
+  }
+}
+
+// Takes the first message off the air, and gives it to the listeners unless it collided.
 fn Network.deliver_first(edit self) -> Message {
   (Transmission { at, sender, value }, has_collided) = @air.remove_first()
+  var lost_by = List<Size>()
+  if not has_collided {
+    for index in @listeners {
+      if index != sender and @stations[index].hear(at + @air.airtime, value) { lost_by.push(index) }
+    }
+  }
+
   is_in_slot = @stations[sender].is_in_slot(at, @air.airtime)
-  Message { sender, at, value, is_in_slot, has_collided }
+  Message { sender, at, value, is_in_slot, has_collided, lost_by }
 }

@@ -38,6 +38,7 @@ pub fn summary(report: NetworkReport) -> Text {
     var line = "{message.at}"
     if not message.is_in_slot { line.add(" out of slot") }
     if message.has_collided { line.add(" collided") }
+    if not message.lost_by.is_empty() { line.add(" lost by {message.lost_by}") }
     line
   })
 
