@@ -41,6 +41,7 @@ pub type Network = network.Network
 pub type NetworkReport = network.NetworkReport
 pub type Radio = setup.Radio
 pub type Slot = setup.Slot
+pub type Totals = network.Totals
 
 // Turns assembly into a program's bytes.
 pub fn assemble(source: Str) -> List<u8> fails BadAssembly { assembler.assemble(source) }

@@ -23,6 +23,20 @@ pub data Message {
   lost_by: List<Size> = [],
 }
 
+// What one machine has done since the start.
+pub data Totals {
+  // Its messages that have left the air, and how many of those went wrong in each way.
+  messages: Int = 0,
+  collided: Int = 0,
+  out_of_slot: Int = 0,
+
+  // The messages of other machines that it was too full to keep.
+  lost: Int = 0,
+
+  // Its slots that began on or after the starting cycle, and ended with no message started in them.
+  silent_slots: Int = 0,
+}
+
 // What happened in one call of `run_until`.
 pub data NetworkReport {
   // Each machine's usual report, with its radio sends among its outputs.
@@ -30,6 +44,7 @@ pub data NetworkReport {
 
   // The messages that left the air, by stamp and then in the machines' order.
   messages: List<Message>,
+  totals: List<Totals>,
 }
 
 // Why a batch of inputs was refused, and the machine that it was for.
@@ -45,7 +60,14 @@ BadInputs is Shown {
   }
 }
 
-pub type Network { radio: Radio, stations: List<Station>, listeners: List<Size>, air: Air }
+pub type Network {
+  radio: Radio,
+  stations: List<Station>,
+  listeners: List<Size>,
+  air: Air,
+  totals: List<Totals>,
+  simulated: Cycle? = none,
+}
 
 // Loads the machines, whose first instructions will all start on the cycle `start`.
 pub fn Network.new(radio: Radio, machines: [Machine], start: Cycle = 0) -> Network
@@ -61,7 +83,8 @@ pub fn Network.new(radio: Radio, machines: [Machine], start: Cycle = 0) -> Netwo
     if machine.listens { listeners.push(index) }
   }
 
-  Network { radio, stations, listeners, air: Air.new(radio.airtime) }
+  totals = List.filled(machines.size, Totals {})
+  Network { radio, stations, listeners, air: Air.new(radio.airtime), totals }
 }
 
 // Adds inputs for one machine, in any order, for cycles that haven't been simulated yet. If one is
@@ -90,9 +113,15 @@ pub fn Network.run_until(edit self, last: Cycle) -> NetworkReport {
   }
 
   @advance_listeners(last)
+  simulated = max(last, @simulated else 0)
+  @simulated = simulated
   var machines = List<Report>()
-  for edit station in @stations { machines.push(station.report(last)) }
-  NetworkReport { machines, messages }
+  for index in 0..@stations.size {
+    machines.push(@stations[index].report(last))
+    @totals[index].silent_slots = @stations[index].count_silent(simulated)
+  }
+
+  NetworkReport { machines, messages, totals: @totals }
 }
 
 // No message that's on the air, or that a listener has yet to send, is stamped before this.
@@ -119,5 +148,15 @@ fn Network.deliver_first(edit self) -> Message {
   }
 
   is_in_slot = @stations[sender].is_in_slot(at, @air.airtime)
-  Message { sender, at, value, is_in_slot, has_collided, lost_by }
+  message = Message { sender, at, value, is_in_slot, has_collided, lost_by }
+  count(message, edit @totals)
+  message
+}
+
+fn count(message: Message, edit totals: List<Totals>) {
+  edit own = totals[message.sender]
+  own.messages += 1
+  own.collided += Int(message.has_collided)
+  own.out_of_slot += Int(not message.is_in_slot)
+  for listener in message.lost_by { totals[listener].lost += 1 }
 }

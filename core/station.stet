@@ -31,7 +31,7 @@ pub fn Station.new(index: Size, machine: Machine, radio: Radio, start: Cycle) ->
     listens: machine.listens,
     next_event: loaded.next_event(),
     processor: loaded,
-    timetable: machine.slot.map(slot => Timetable.new(radio.frame, slot)),
+    timetable: machine.slot.map(slot => Timetable.new(radio.frame, slot, start)),
   }
 }
 
@@ -48,6 +48,7 @@ pub fn Station.advance(edit self, last: Cycle, edit air: Air) {
   for output in @processor.outputs[seen..] {
     if output.channel != @channel { continue }
     air.add(Transmission { at: output.at, sender: @index, value: output.value })
+    if edit @timetable is some(timetable) { timetable.note_message(output.at) }
   }
 }
 
@@ -65,6 +66,10 @@ pub fn Station.hear(edit self, at: Cycle, value: u32) -> Bool {
 
 pub fn Station.is_in_slot(self, stamp: Cycle, airtime: Airtime) -> Bool {
   @timetable is some(timetable) and timetable.has_room(stamp, airtime)
+}
+
+pub fn Station.count_silent(self, last: Cycle) -> Int {
+  if @timetable is some(timetable) { timetable.count_silent(last) } else { 0 }
 }
 
 // Ends a piece. The station has already advanced to its last cycle.
