@@ -8,10 +8,10 @@ import punctual { Budget, Fault, Input, Outcome, Output, Report }
 type Timer { left: Int, handler: Int, address: Int, opened: Int, wanted: Int }
 type Fields { opcode: u8, left: u32, value: u32, destination: Int }
 
-type Model {
+pub type Model {
   program: List<u8>,
-  unread: List<Input>,
-  report: Report,
+  pub unread: List<Input>,
+  pub readonly report: Report,
   memory: Map<Int, u8> = Map(),
   timers: List<Timer> = [],
 
@@ -50,7 +50,7 @@ pub fn run_in_leaps(
   model.finish()
 }
 
-fn Model.new(program: [u8], inputs: [Input], start: Int) -> Model {
+pub fn Model.new(program: [u8], inputs: [Input], start: Int) -> Model {
   report = Report {
     outputs: [],
     budgets: [],
@@ -67,11 +67,11 @@ fn Model.new(program: [u8], inputs: [Input], start: Int) -> Model {
   model
 }
 
-fn Model.finish(self) -> Report {
+pub fn Model.finish(self) -> Report {
   Report { ..@report, open_budgets: List.filled_by(@timers.size, i => @describe(i, :open)) }
 }
 
-fn Model.pass(edit self, cycles: Int) {
+pub fn Model.pass(edit self, cycles: Int) {
   @report.cycle += cycles
   @spent += cycles
   for edit timer in @timers { timer.left -= cycles }
