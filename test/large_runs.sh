@@ -1,7 +1,9 @@
 #!/bin/sh
-# Builds the benchmark, which fails if any of its large runs gives a wrong answer.
+# Builds the benchmarks, which fail if any of their large runs gives a wrong answer.
 set -e
 folder=$(mktemp -d)
 trap 'rm -r "$folder"' EXIT
-stet build bench/main.stet -o "$folder/bench"
-"$folder/bench"
+for name in main network; do
+  stet build "bench/$name.stet" -o "$folder/$name"
+  "$folder/$name"
+done
