@@ -9,30 +9,48 @@ test "each machine sends inside its slot, or not at all" {
        121    budget at 5: met, with 82 cycles to spare
        175    budget at 8: met, with 97 cycles to spare
        179    radio sends 7
-       180  slot: met, with 120 cycles to spare
+       180  slot: met, with 100 cycles to spare
       1111    budget at 5: met, with 92 cycles to spare
       1262    budget at 8: missed, so its handler runs
       1266    radio sends 21
-      1267  slot: met, with 33 cycles to spare
+      1267  slot: met, with 13 cycles to spare
       2203    budget at 5: missed, so its handler runs
       2207    radio sends 0
-      2208  slot: met, with 92 cycles to spare
+      2208  slot: met, with 72 cycles to spare
     It ran 174 instructions in 3000 cycles.
 
     The lathe has cycles 300 to 500 of each frame.
        306    budget at 5: met, with 97 cycles to spare
        395    budget at 8: met, with 62 cycles to spare
        399    radio sends 12
-       400  slot: met, with 100 cycles to spare
+       400  slot: met, with 80 cycles to spare
       1391    budget at 5: met, with 12 cycles to spare
-      1500    budget at 8: discarded, though it wanted until 1542
-      1500  slot: missed, so its handler runs
-      1505  lamp on
+      1480    budget at 8: discarded, though it wanted until 1542
+      1480  slot: missed, so its handler runs
+      1485  lamp on
       2351    budget at 5: met, with 52 cycles to spare
-      2384    budget at 8: met, with 116 cycles to spare
+      2384    budget at 8: met, with 96 cycles to spare
       2388    radio sends 4
-      2389  slot: met, with 111 cycles to spare
-    It ran 195 instructions in 3000 cycles.
+      2389  slot: met, with 91 cycles to spare
+    It ran 181 instructions in 3000 cycles.
+
+    The base station only listens.
+       203  display shows 7
+       423  display shows 12
+      1290  display shows 21
+      2231  display shows 0
+      2412  display shows 4
+    It ran 15 instructions in 3000 cycles.
+
+    The radio carried 5 messages.
+       179  7 from the press, in slot
+       399  12 from the lathe, in slot
+      1266  21 from the press, in slot
+      2207  0 from the press, in slot
+      2388  4 from the lathe, in slot
+    The press's totals: 3 sent, 0 collided, 0 out of slot, 0 lost, 0 silent slots
+    The lathe's totals: 2 sent, 0 collided, 0 out of slot, 0 lost, 1 silent slot
+    The base station's totals: 0 sent, 0 collided, 0 out of slot, 0 lost, 0 silent slots
     """
 }
 
@@ -40,13 +58,15 @@ test "whatever the sensor does, the radio is only used inside the slot" (
   readings: List<(u16, u16)>,
 ) {
   slot = each(0, 250, 800)
-  var inputs =
-    readings.map(((at, value)) => Input { at: start + at % 9000, channel: sensor, value })
-  inputs.push(Input { at: start, channel: setup, value: u32(slot) })
-  report = punctual.run(punctual.assemble(firmware), inputs, until: start + 10_000, start: start)
-  expect report.outputs.size >= 9
-  for output in report.outputs.filter(output => output.channel == radio) {
-    // A send takes the four cycles before its stamp.
-    expect slot <= (output.at - 4) % 1000 <= slot + 200 - 4
+  machine = monitor(u32(slot), readings.map(((at, value)) => (at % 9000, u32(value))))
+  var network = Network.new(radio, [machine], start)
+  report = network.run_until(start + 10_000)
+  outputs = report.machines[0].outputs
+  expect outputs.size >= 9
+  for output in outputs.filter(output => output.channel == radio.channel) {
+    // A send takes the four cycles before its stamp, and its message takes the 20 from there.
+    expect slot <= (output.at - 4) % 1000 <= slot + 200 - 4 - 20
   }
+
+  expect report.totals[0].out_of_slot == 0
 }

@@ -3,10 +3,11 @@
 
 frame = 1000
 slot_length = 200
+airtime = 20
 
 setup = 0       ; input: where this machine's slot starts in the frame
 sensor = 1      ; input
-radio = 0       ; output
+radio = 9       ; output
 lamp = 1        ; output, for a technician
 
         set r1, frame
@@ -14,7 +15,8 @@ lamp = 1        ; output, for a technician
 
 next_frame:
         slot r1, r2
-        budget slot_length - 1, overrun     ; Opening it takes the slot's first cycle.
+        ; Opening the budget takes the slot's first cycle, and the message needs its last ones.
+        budget slot_length - airtime - 1, overrun
 
         set r4, 0
         budget 100, report                  ; If the sensor is silent, report 0.
@@ -34,7 +36,7 @@ report: send r4, radio
         end
         jump next_frame
 
-overrun:                                    ; The slot is over, so stay off the air.
+overrun:                                    ; No message would fit now, so stay off the air.
         set r4, 1
         send r4, lamp
         jump next_frame
