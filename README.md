@@ -3,7 +3,8 @@
 A simulator for an invented processor whose instructions can wait for an exact time, set nested
 deadlines and trap on the very cycle that one is missed. It's for trying firmware that has to keep to
 a time slot, such as a factory radio's. Give it a program and timed inputs, and it returns stamped
-outputs and the slack in each budget. An idle wait of any length is skipped in one jump.
+outputs and the slack in each budget. An idle wait of any length is skipped in one jump. Several
+machines can also run as [a network](#a-network), on one shared radio.
 
 ## Using it
 
@@ -41,7 +42,7 @@ missed, with slack 0
 |-|-|
 | `assemble(source)` | Returns a program's bytes, or fails with the line of the first mistake that it finds. |
 | `run(program, inputs, until, start = 0)` | Simulates up to and including the cycle `until`, and returns a `Report`. It fails if the bytes aren't a program. Set `start` just below 2^32 to try a wrap. |
-| `Processor.new(program, inputs, start = 0)` | Loads a program to run in pieces, as for a long run or for machines that answer each other. |
+| `Processor.new(program, inputs, start = 0)` | Loads a program to run in pieces, as for a long run or for inputs that answer its outputs. |
 | `processor.run_until(cycle)` | Carries on, and reports what has happened since the last call. |
 | `processor.add_inputs(inputs)` | Adds inputs. It fails if one is for a cycle that's been simulated. |
 
@@ -52,8 +53,81 @@ Run a long stretch in pieces. A report holds every event, and only waits are ski
 spins in a loop is run an instruction at a time, all the way to `until`. Firmware can't make a processor
 grow from one piece to the next. Only the inputs that you add can, since each is kept until it's read.
 
-[demo/](demo/main.stet) has two machines that share a radio while their clocks wrap, and is a good
-place to start. To see it, run `stet build demo/main.stet -o tmp/demo && tmp/demo`.
+[demo/](demo/main.stet) has two machines and a base station that share a radio while their clocks wrap,
+and is a good place to start. To see it, run `stet build demo/main.stet -o tmp/demo && tmp/demo`.
+
+## A network
+
+Here the press sends a cycle too late for its slot, and so ruins the lathe's message as well.
+
+```stet
+import factory/punctual { Machine, Network, Radio, Slot }
+
+// Starts to send a value on one cycle of each frame.
+fn sender(cycle: Int, value: Int) -> List<u8> {
+  punctual.assemble("set r1, 1000\n set r2, {value}\n a: slot r1, {cycle}\n send r2, 9\n jump a")
+}
+
+fn main() {
+  names = ["press", "lathe", "drill", "base"]
+  var network = Network.new(Radio { frame: 1000, airtime: 20, channel: 9 }, [
+    Machine { program: sender(177, 7), slot: Slot { first: 100, length: 100 } },
+    Machine { program: sender(196, 8), slot: Slot { first: 200, length: 100 } },
+    Machine { program: sender(300, 9), slot: Slot { first: 300, length: 100 } },
+    Machine { program: punctual.assemble("a: recv r1, 9\n send r1, 1\n jump a"), listens: true },
+  ])
+
+  report = network.run_until(999)
+  for message in report.messages {
+    timing = if message.is_in_slot { "in slot" } else { "out of slot" }
+    fate = if message.has_collided { "collided" } else { "got through" }
+    Console.print("the {names[message.sender]} sent on cycle {message.at}, {timing}, and {fate}")
+  }
+
+  for output in report.machines[3].outputs { Console.print("the base heard {output.value}") }
+
+  lathe = network.run_until(99_999).totals[1]
+  Console.print("{lathe.collided} of the lathe's {lathe.messages} messages collided")
+}
+```
+
+```text
+the press sent on cycle 181, out of slot, and collided
+the lathe sent on cycle 200, in slot, and collided
+the drill sent on cycle 304, in slot, and got through
+the base heard 9
+100 of the lathe's 100 messages collided
+```
+
+| Call | What it does |
+|-|-|
+| `Network.new(radio, machines, start = 0)` | Loads 1 to 256 machines, each with its own `program` and `inputs`. They're numbered from 0, in the order given. It fails with a `BadNetwork`. |
+| `network.run_until(cycle)` | Carries on, and returns a `NetworkReport` of what has happened since the last call. One call is a run in one go. |
+| `network.add_inputs(machine, inputs)` | Adds inputs for one machine. It fails with a `BadInputs`, and adds none, if there's no such machine, or if one is late or on the radio channel. |
+
+The `frame` is 1 to 2^32 − 1 cycles, and frames start from cycle 0. The `airtime` is 1 to 1,000,000. A
+slot has to be at least an airtime long and lie within the frame. Slots may touch, but not overlap. Your
+own inputs can't be on the radio channel. Each refusal says why, and names any machine at fault.
+
+A `send` on the radio channel, stamped t, is a **message**. It's on the air from cycle t, and leaves it on
+t + airtime, even if its sender stops. Other channels stay private.
+
+- It's *in slot* if all that time lies within one of its sender's slots. It may leave on the very cycle
+  that the slot ends. It goes on the air either way.
+- Two messages *collide* if their stamps are less than the airtime apart, even from one machine. Nobody
+  hears either.
+- Any other message arrives as it leaves the air, as an input on the radio channel of each listener that
+  hadn't stopped before that cycle, except its sender.
+- A listener that held 16 unread messages at the end of the cycle before *loses* the new one.
+
+| In a `NetworkReport` | What it has |
+|-|-|
+| `machines` | Each machine's usual `Report`, with its radio sends among its outputs. |
+| `messages` | Those that left the air in this piece, by stamp and then in the machines' order. Each has its `sender`, its stamp `at`, its `value`, `is_in_slot`, `has_collided`, and the listeners that it was `lost_by`. |
+| `totals` | For each machine since the start: its `messages` that have left the air, how many of those `collided` or were `out_of_slot`, how many messages it `lost`, and its `silent_slots`. |
+
+A slot is *silent* if it began on or after the starting cycle, has ended, and its owner started no message
+in it. That goes for a stopped machine too.
 
 ## The processor
 
