@@ -63,6 +63,12 @@ pub fn Datapath.compute(
   // Time only moves forward, and never past the horizon.
   claim old @now <= @now <= max(horizon, old @now) and @executed <= @now
 
+  // If it does anything, it has paid for the first instruction.
+  claim (succeeds and identical(self, old self))
+    or (code.get(old @pc) is some(first)
+      and only_computes(first.op)
+      and @now >= old @now + first.op.cost)
+
   claim if fails fault { code.get(@pc) is some(next) and @fault_of(next) == fault }
 
   // It never stops at an instruction that it could have run.
@@ -74,6 +80,10 @@ pub fn Datapath.compute(
     invariant trace.is_run_of(code)
       and @is_traced(trace, false)
       and trace.has_same_events(old trace)
+    invariant identical(self, old self)
+      or (code.get(old @pc) is some(first)
+        and only_computes(first.op)
+        and @now >= old @now + first.op.cost)
     decreases horizon - @now
 
     spec from = @position()

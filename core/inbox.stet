@@ -121,6 +121,10 @@ pub fn Inbox.next(self, channel: u8) -> Input? {
 }
 
 pub fn Inbox.count_unread(self, channel: u8) -> Int {
+  proved require @unread(channel).size <= 1 << 32
+  claim result == @unread(channel).size
+
+  proof size_of_joined(@queues[channel].batches)
   @queues[channel].batches.sum(batch => batch.unread().size)
 }
 

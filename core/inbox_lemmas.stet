@@ -181,3 +181,33 @@ proof fn none_before(batches: [Batch], cycle: Int) {
 
   if batches.size > 0 { none_before(batches[..batches.size - 1], cycle) }
 }
+
+proof fn size_of_joined(batches: [Batch]) {
+  claim joined(batches).size == batches.sum(batch => batch.unread().size)
+
+  if batches.size > 0 { size_of_joined(batches[..batches.size - 1]) }
+}
+
+proof fn sorted_stays_as_it_is(inputs: [Input]) {
+  require is_in_order(inputs)
+  claim by_time(inputs) == inputs
+
+  if inputs.size > 0 { sorted_stays_as_it_is(inputs[..inputs.size - 1]) }
+}
+
+// Adding inputs makes none up, and those that come after all the others just go at the end.
+pub proof fn what_was_added(before: Inbox, after: Inbox, inputs: [Input], channel: u8) {
+  require has_added(before, after, inputs)
+
+  spec given = before.unread(channel) + inputs.filter(input => input.channel == channel)
+  claim every input in after.unread(channel) {
+    before.unread(channel).has(input) or inputs.has(input)
+  }
+
+  claim if is_in_order(given) { after.unread(channel) == given }
+
+  prove is_stable_sort(after.unread(channel), given)
+  stable_sort_is_by_time(after.unread(channel), given)
+  sources_are_right(given)
+  if is_in_order(given) { sorted_stays_as_it_is(given) }
+}

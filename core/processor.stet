@@ -5,7 +5,7 @@ part processor_rules
 import ./budgets { Budget, Budgets, Opening }
 import ./clock { Cycle, Upcoming }
 import ./datapath { Datapath, Fault, only_computes }
-import ./inbox { Inbox, Input, has_added }
+import ./inbox { Inbox, Input, has_added, what_was_added }
 import ./instructions { BadProgram, Instruction, max_instructions, register_count }
 import ./nesting { are_distinct, is_well_nested, never_extends, outermost_is_missed }
 import ./trace { Step, Trace }
@@ -54,10 +54,10 @@ internal const no_end = Int.max_value()
 pub type Processor {
   code: List<Instruction>,
   core: Datapath,
-  inbox: Inbox,
+  internal readonly inbox: Inbox,
   budgets: Budgets = Budgets.new(),
   internal readonly state: State = :running,
-  simulated: Cycle? = none,
+  internal readonly simulated: Cycle? = none,
 
   // These are kept for the next report.
   internal readonly outputs: List<Output> = [],
@@ -103,11 +103,18 @@ pub fn Processor.add_inputs(edit self, inputs: [Input]) fails LateInput {
   claim if succeeds { has_added(old @inbox, @inbox, inputs) } else { identical(self, old self) }
   claim identical(self, Processor { ..old self, inbox: @inbox })
 
+  // An input can't make anything happen before it arrives.
+  claim @next_event() >= (old self).next_event()
+    or any input in inputs { input.at <= @next_event() }
+
   if @simulated is some(simulated) and inputs.first_where(it => it.at <= simulated) is some(input) {
     fail LateInput { input, simulated }
   }
 
   @inbox.add(inputs)
+  proof if @code.get(@core.pc) is some(next) and u8.of(@core.value(next)) is some(channel) {
+    what_was_added(old @inbox, @inbox, inputs, channel)
+  }
 }
 
 // Simulates every cycle up to and including `last`, unless the processor stops first. An
@@ -138,6 +145,7 @@ pub fn Processor.run_until(edit self, last: Cycle) -> Report {
   claim result.address == @core.pc and result.executed == @core.executed
   claim result.registers == @core.registers
   claim @budgets.is_snapshot(result.open_budgets, result.cycle, @core.pc)
+  claim has_advanced(old self, self, result.outputs, last)
 
   // Nothing that's kept for the next call can keep growing, whatever the firmware does.
   claim @outputs.is_empty() and @ended.is_empty() and @budgets.stack.size <= 256
@@ -162,18 +170,21 @@ pub fn Processor.run_until(edit self, last: Cycle) -> Report {
 
 // Does what `run_until` does, but keeps what happened for the next report.
 internal fn Processor.advance(edit self, last: Cycle) {
+  claim has_advanced(old self, self, @outputs, last)
+  claim @simulated == max(last, old @simulated else 0)
+
   @simulate(last)
   @simulated = max(last, @simulated else 0)
 }
 
 // Returns the cycle on which it will next do anything, unless it's given an input before then.
 internal fn Processor.next_event(self) -> Int {
+  claim result >= @core.now
+
   if @state is not :running { return no_end }
   instruction = @code.get(@core.pc) else return @core.now
   min(@finish_cycle(instruction), @budgets.deadline() else no_end)
 }
-
-internal fn Processor.count_unread(self, channel: u8) -> Int { @inbox.count_unread(channel) }
 
 fn Processor.simulate(edit self, last: Cycle) {
   claim terminates
@@ -181,6 +192,7 @@ fn Processor.simulate(edit self, last: Cycle) {
   claim if @state is :running { @has_nothing_due(last) }
   claim if old @state is not :running { @state == old @state and @trace.steps.is_empty() }
   claim is_explained(old self, self, @trace, @outputs, @ended)
+  claim has_kept_to_time(old self, self, @outputs, last)
 
   @trace = proof_only(Trace { start: @core.position() })
   while @state is :running {
@@ -188,6 +200,7 @@ fn Processor.simulate(edit self, last: Cycle) {
 
     // The trace accounts for all that has happened so far.
     invariant is_explained(old self, self, @trace, @outputs, @ended)
+    invariant has_kept_to_time(old self, self, @outputs, last)
     decreases (Int(@state is :running), max(last - @core.now, 0), @budgets.stack.size)
 
     horizon = min(last, @budgets.deadline() else last)
@@ -198,8 +211,10 @@ fn Processor.simulate(edit self, last: Cycle) {
 
     spec before = self
     prove is_explained(old self, self, @trace, @outputs, @ended)
+    prove has_kept_to_time(old self, self, @outputs, last)
     if not @step(last) { break }
     proof step_is_explained(old self, before, self)
+    proof step_keeps_to_time(old self, before, self, last)
     @trace = proof_only(extended_trace(before, self))
   }
 }
@@ -232,6 +247,8 @@ fn Processor.step(edit self, last: Cycle) -> Bool {
   }
 
   claim if result { is_one_step(old self, self) } else { identical(self, old self) }
+
+  claim if result { is_on_time(old self, self, last) }
 
   // It only stops for a reason that README.md gives.
   claim if @code.get(old @core.pc) is some(next) {

@@ -34,7 +34,7 @@ test "unread inputs are counted across batches, on one channel" {
   input = Input { at: 0, channel: 1, value: 0 }
   var processor = load("recv r1, 1 | halt", List.filled(5, input))
   processor.add_inputs([input, Input { ..input, channel: 2 }])
-  expect processor.count_unread(1) == 6
+  expect processor.inbox.count_unread(1) == 6
   processor.advance(10)
-  expect processor.count_unread(1) == 5
+  expect processor.inbox.count_unread(1) == 5
 }

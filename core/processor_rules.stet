@@ -187,3 +187,59 @@ spec fn has_closed(instruction: Instruction, before: Processor, after: Processor
     and budget.outcome is :met
     and before.budgets.is_described(depth - 1, budget, after.core.now, before.core.pc)
 }
+
+// It halted or faulted on an earlier cycle than this.
+internal spec fn Processor.stopped_before(self, cycle: Int) -> Bool {
+  @state is not :running and @core.now < cycle
+}
+
+// Nothing has happened before the cycle that `next_event` gave, and no two outputs share a cycle.
+spec fn has_kept_to_time(start: Processor, end: Processor, outputs: [Output], last: Int) -> Bool {
+  opaque
+  first = start.next_event()
+  end.next_event() >= first
+    and start.outputs.is_prefix_of(outputs)
+    and (every i in start.outputs.size..outputs.size {
+      first <= outputs[i].at <= min(end.core.now, last)
+        and every j in start.outputs.size..i { outputs[j].at < outputs[i].at }
+    })
+    and if start.state is :running {
+      end.state is :running or end.core.now >= first
+    } else {
+      end.state == start.state and end.core.now == start.core.now
+    }
+}
+
+// A step ends on the cycle that `next_event` gave, and takes time if it sends.
+spec fn is_on_time(before: Processor, after: Processor, last: Int) -> Bool {
+  after.core.now == before.next_event()
+    and (after.outputs == before.outputs
+      or (after.outputs.last() is some(output)
+        and after.outputs == before.outputs + [output]
+        and output.at == after.core.now
+        and before.core.now < output.at <= last))
+}
+
+proof fn step_keeps_to_time(start: Processor, before: Processor, after: Processor, last: Int) {
+  require before.state is :running, is_on_time(before, after, last)
+  require has_kept_to_time(start, before, before.outputs, last)
+  claim has_kept_to_time(start, after, after.outputs, last)
+}
+
+// What a network relies on when it runs a processor up to the cycle `last`.
+internal spec fn has_advanced(
+  start: Processor,
+  end: Processor,
+  outputs: [Output],
+  last: Int,
+) -> Bool {
+  has_kept_to_time(start, end, outputs, last)
+    and end.next_event() > last
+    and every channel in 0..256 {
+      is_end_of(end.inbox.unread(channel), start.inbox.unread(channel))
+    }
+}
+
+internal spec fn is_end_of(part: [Input], whole: [Input]) -> Bool {
+  part.size <= whole.size and part == whole[whole.size - part.size..]
+}

@@ -56,7 +56,7 @@ pub fn Station.advance(edit self, last: Cycle, edit air: Air) {
 // It has done all that's due before that cycle, and nothing since.
 pub fn Station.hear(edit self, at: Cycle, value: u32) -> Bool {
   if @processor.state is not :running { return false }
-  if @processor.count_unread(@channel) == max_unread { return true }
+  if @processor.inbox.count_unread(@channel) == max_unread { return true }
   @add_inputs([Input { at, channel: @channel, value }]) catch _ {
     panic("no listener runs past a message's arrival")
   }
