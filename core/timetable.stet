@@ -33,8 +33,14 @@ spec fn Timetable.is_within(self, number: Int, from: Int, cycles: Int) -> Bool {
   @beginning(number) <= from and from + cycles <= @beginning(number) + @length
 }
 
-pub spec fn Timetable.is_in_a_slot(self, from: Int, cycles: Int) -> Bool {
-  any number: Int { @is_within(number, from, cycles) }
+pub spec fn Timetable.slot(self) -> Slot { Slot { first: @first, length: @length } }
+
+pub spec fn is_in_a_slot(slot: Slot, frame: Int, from: Int, cycles: Int) -> Bool {
+  opaque
+  any number: Int {
+    number * frame + slot.first <= from
+      and from + cycles <= number * frame + slot.first + slot.length
+  }
 }
 
 // The slot doesn't begin before the starting cycle, and no message has started in it.
@@ -70,7 +76,7 @@ pub fn Timetable.new(frame: Frame, slot: Slot, start: Cycle) -> Timetable {
 
 // Whether all of a message's time on the air lies within one slot.
 pub fn Timetable.has_room(self, stamp: Cycle, airtime: Airtime) -> Bool {
-  claim result == @is_in_a_slot(stamp, airtime)
+  claim result == is_in_a_slot(@slot(), @frame, stamp, airtime)
   claim result == @is_within(stamp / @frame, stamp, airtime)
 
   prove every number: Int {
