@@ -16,6 +16,7 @@ import ./core/nesting
 import ./core/network
 import ./core/processor
 import ./core/setup
+import ./core/tally
 import ./core/trace { Trace }
 
 pub type BadAssembly = assembler.BadAssembly
@@ -36,12 +37,12 @@ pub type State = processor.State
 pub type BadInputs = network.BadInputs
 pub type BadNetwork = setup.BadNetwork
 pub type Machine = setup.Machine
-pub type Message = network.Message
+pub type Message = tally.Message
 pub type Network = network.Network
 pub type NetworkReport = network.NetworkReport
 pub type Radio = setup.Radio
 pub type Slot = setup.Slot
-pub type Totals = network.Totals
+pub type Totals = tally.Totals
 
 // Turns assembly into a program's bytes.
 pub fn assemble(source: Str) -> List<u8> fails BadAssembly { assembler.assemble(source) }

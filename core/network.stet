@@ -10,32 +10,7 @@ import ./inbox { Input }
 import ./processor { LateInput, Report, no_end }
 import ./setup { BadNetwork, Machine, Radio }
 import ./station { Station }
-
-// A message that has left the air, which it did one airtime after its stamp, `at`.
-pub data Message {
-  sender: Size,
-  at: Cycle,
-  value: u32,
-  is_in_slot: Bool,
-  has_collided: Bool,
-
-  // The listeners that were too full to keep it, in the machines' order.
-  lost_by: List<Size> = [],
-}
-
-// What one machine has done since the start.
-pub data Totals {
-  // Its messages that have left the air, and how many of those went wrong in each way.
-  messages: Int = 0,
-  collided: Int = 0,
-  out_of_slot: Int = 0,
-
-  // The messages of other machines that it was too full to keep.
-  lost: Int = 0,
-
-  // Its slots that began on or after the starting cycle, and ended with no message started in them.
-  silent_slots: Int = 0,
-}
+import ./tally { Message, Tally, Totals }
 
 // What happened in one call of `run_until`.
 pub data NetworkReport {
@@ -65,7 +40,7 @@ pub type Network {
   stations: List<Station>,
   listeners: List<Size>,
   air: Air,
-  totals: List<Totals>,
+  tally: Tally,
   simulated: Cycle? = none,
 }
 
@@ -83,8 +58,13 @@ pub fn Network.new(radio: Radio, machines: [Machine], start: Cycle = 0) -> Netwo
     if machine.listens { listeners.push(index) }
   }
 
-  totals = List.filled(machines.size, Totals {})
-  Network { radio, stations, listeners, air: Air.new(radio.airtime), totals }
+  Network {
+    radio,
+    stations,
+    listeners,
+    air: Air.new(radio.airtime),
+    tally: Tally.new(machines.size),
+  }
 }
 
 // Adds inputs for one machine, in any order, for cycles that haven't been simulated yet. If one is
@@ -115,13 +95,14 @@ pub fn Network.run_until(edit self, last: Cycle) -> NetworkReport {
   @advance_listeners(last)
   simulated = max(last, @simulated else 0)
   @simulated = simulated
-  var machines = List<Report>()
+  var machines = List<Report>(), totals = List<Totals>()
   for index in 0..@stations.size {
     machines.push(@stations[index].report(last))
-    @totals[index].silent_slots = @stations[index].count_silent(simulated)
+    silent_slots = @stations[index].count_silent(simulated)
+    totals.push(Totals { ..@tally.totals[index], silent_slots })
   }
 
-  NetworkReport { machines, messages, totals: @totals }
+  NetworkReport { machines, messages, totals }
 }
 
 // No message that's on the air, or that a listener has yet to send, is stamped before this.
@@ -149,14 +130,6 @@ fn Network.deliver_first(edit self) -> Message {
 
   is_in_slot = @stations[sender].is_in_slot(at, @air.airtime)
   message = Message { sender, at, value, is_in_slot, has_collided, lost_by }
-  count(message, edit @totals)
+  @tally.count(message)
   message
-}
-
-fn count(message: Message, edit totals: List<Totals>) {
-  edit own = totals[message.sender]
-  own.messages += 1
-  own.collided += Int(message.has_collided)
-  own.out_of_slot += Int(not message.is_in_slot)
-  for listener in message.lost_by { totals[listener].lost += 1 }
 }

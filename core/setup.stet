@@ -77,7 +77,7 @@ pub fn check(radio: Radio, machines: [Machine]) fails BadNetwork {
   }
 }
 
-pub fn Radio.is_used_by(self, inputs: [Input]) -> Bool {
+internal fn Radio.is_used_by(self, inputs: [Input]) -> Bool {
   inputs.any(input => input.channel == @channel)
 }
 
@@ -87,7 +87,7 @@ fn Slot.overlaps(self, other: Slot) -> Bool {
   @first < other.first + other.length and other.first < @first + @length
 }
 
-pub spec fn Slot.fits(self, frame: Int) -> Bool {
+internal spec fn Slot.fits(self, frame: Int) -> Bool {
   0 <= @first and 0 < @length and @first + @length <= frame
 }
 
@@ -116,7 +116,7 @@ spec fn are_allowed(radio: Radio, machines: [Machine], count: Int) -> Bool {
 }
 
 // A refusal gives a mistake that's really there, and the machines that have it.
-pub spec fn BadNetwork.is_true_of(self, radio: Radio, machines: [Machine]) -> Bool {
+internal spec fn BadNetwork.is_true_of(self, radio: Radio, machines: [Machine]) -> Bool {
   match self {
     :bad_frame => not (1 <= radio.frame < 1 << 32)
     :bad_airtime => not (1 <= radio.airtime <= 1_000_000)
