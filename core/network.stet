@@ -4,13 +4,13 @@
 // rounds, each of which starts at the earliest thing that's still to be dealt with and lasts for an
 // airtime. Whatever lies between one round and the next is idle, and is skipped.
 
-import ./air { Air, Transmission }
 import ./clock { Cycle }
-import ./inbox { Input }
-import ./processor { LateInput, Report, no_end }
+import ./inbox { Input, has_added }
+import ./lockstep { Lockstep, are_the_same, has_reported }
+import ./processor { LateInput, Report }
 import ./setup { BadNetwork, Machine, Radio }
-import ./station { Station }
-import ./tally { Message, Tally, Totals }
+import ./station { Role, Station }
+import ./tally { Message, Totals, adds_up }
 
 // What happened in one call of `run_until`.
 pub data NetworkReport {
@@ -35,101 +35,95 @@ BadInputs is Shown {
   }
 }
 
-pub type Network {
-  radio: Radio,
-  stations: List<Station>,
-  listeners: List<Size>,
-  air: Air,
-  tally: Tally,
-  simulated: Cycle? = none,
-}
+pub type Network { radio: Radio, lockstep: Lockstep }
+  claim @lockstep.done == @lockstep.goal
+  claim every station in @lockstep.stations {
+    station.role.radio == @radio
+      and station.simulated() == @lockstep.goal
+      and station.processor.outputs.is_empty()
+  }
 
 // Loads the machines, whose first instructions will all start on the cycle `start`.
 pub fn Network.new(radio: Radio, machines: [Machine], start: Cycle = 0) -> Network
     fails BadNetwork {
   setup.check(radio, machines)
-  var stations = List<Station>(), listeners = List<Size>()
+  var stations = List<Station>()
   for index, machine in machines {
+    invariant stations.size == index and every i, station in stations {
+      station.role
+          == Role { index: i, radio, start, slot: machines[i].slot, listens: machines[i].listens }
+        and station.simulated() == -1
+        and station.outputs().is_empty()
+        and station.heard.is_empty()
+    }
+
     station = Station.new(index, machine, radio, start) catch reason {
       fail :bad_program(index, reason)
     }
 
     stations.push(station)
-    if machine.listens { listeners.push(index) }
   }
 
-  Network {
-    radio,
-    stations,
-    listeners,
-    air: Air.new(radio.airtime),
-    tally: Tally.new(machines.size),
-  }
+  Network { radio, lockstep: Lockstep.new(stations, radio.airtime) }
 }
 
 // Adds inputs for one machine, in any order, for cycles that haven't been simulated yet. If one is
 // refused, none of them is added.
 pub fn Network.add_inputs(edit self, machine: Int, inputs: [Input]) fails BadInputs {
-  if not (0 <= machine < @stations.size) { fail :no_such_machine(machine) }
+  if not (0 <= machine < @lockstep.stations.size) { fail :no_such_machine(machine) }
   if @radio.is_used_by(inputs) { fail :radio_input(machine) }
-  @stations[machine].add_inputs(inputs) catch reason { fail :late(machine, reason) }
+  @lockstep.add_inputs(machine, inputs) catch reason { fail :late(machine, reason) }
 }
 
 // Simulates every cycle up to and including `last`.
 pub fn Network.run_until(edit self, last: Cycle) -> NetworkReport {
-  // Nothing on the air can affect the other machines, so they run through the piece in one go.
-  for edit station in @stations {
-    if not station.listens { station.advance(last, edit @air) }
-  }
+  claim terminates
 
-  var messages = List<Message>()
-  loop {
-    stamp = @earliest_possible_stamp()
-    if stamp > last - @air.airtime { break }
-
-    // This finds all that could collide with a message that has that stamp.
-    @advance_listeners(stamp + @air.airtime - 1)
-    while @air.first_stamp() == stamp { messages.push(@deliver_first()) }
-  }
-
-  @advance_listeners(last)
-  simulated = max(last, @simulated else 0)
-  @simulated = simulated
-  var machines = List<Report>(), totals = List<Totals>()
-  for index in 0..@stations.size {
-    machines.push(@stations[index].report(last))
-    silent_slots = @stations[index].count_silent(simulated)
-    totals.push(Totals { ..@tally.totals[index], silent_slots })
-  }
+  goal = max(last, @lockstep.goal)
+  messages = run_rounds(edit @lockstep, goal)
+  machines = @lockstep.end_piece()
+  totals = List.filled_by(machines.size, i => {
+    Totals { ..@lockstep.tally.totals[i], silent_slots: @lockstep.stations[i].count_silent(goal) }
+  })
 
   NetworkReport { machines, messages, totals }
 }
 
-// No message that's on the air, or that a listener has yet to send, is stamped before this.
-fn Network.earliest_possible_stamp(self) -> Int {
-  var earliest = @air.first_stamp() else no_end
-  for index in @listeners { earliest = min(earliest, @stations[index].next_event) }
-  earliest
-}
+// Runs every machine up to and including the cycle `last`, and returns the messages that left the
+// air.
+fn run_rounds(edit lockstep: Lockstep, last: Cycle) -> List<Message> {
+  proved require last >= lockstep.goal
+  claim terminates
+  claim lockstep.done == last and lockstep.goal == last
+  claim lockstep.tally.log == old lockstep.tally.log + result
+  claim are_the_same(old lockstep.stations, lockstep.stations)
 
-fn Network.advance_listeners(edit self, last: Cycle) {
-  for index in @listeners {
-    if @stations[index].next_event <= last { @stations[index].advance(last, edit @air) }
-  }
-}
+  lockstep.start_piece(last)
+  airtime = lockstep.air.airtime
+  var messages = List<Message>(), stamp = lockstep.earliest_possible_stamp()
+  while stamp <= last - airtime {
+    invariant lockstep.goal == last and lockstep.air.airtime == airtime
+    invariant lockstep.tally.log == old lockstep.tally.log + messages
+    invariant are_the_same(old lockstep.stations, lockstep.stations)
+    invariant lockstep.has_nothing_before(stamp) and stamp >= 0 and stamp + airtime > lockstep.done
+    decreases last - stamp
 
-// Takes the first message off the air, and gives it to the listeners unless it collided.
-fn Network.deliver_first(edit self) -> Message {
-  (Transmission { at, sender, value }, has_collided) = @air.remove_first()
-  var lost_by = List<Size>()
-  if not has_collided {
-    for index in @listeners {
-      if index != sender and @stations[index].hear(at + @air.airtime, value) { lost_by.push(index) }
+    // This finds all that could collide with a message that has that stamp.
+    lockstep.advance_listeners(stamp + airtime - 1)
+    while lockstep.air.first_stamp() == stamp {
+      invariant lockstep.goal == last and lockstep.air.airtime == airtime
+      invariant lockstep.done == stamp + airtime - 1
+      invariant lockstep.tally.log == old lockstep.tally.log + messages
+      invariant are_the_same(old lockstep.stations, lockstep.stations)
+      decreases lockstep.air.size()
+
+      messages.push(lockstep.deliver_first())
     }
+
+    prove lockstep.has_nothing_before(stamp + 1)
+    stamp = lockstep.earliest_possible_stamp()
   }
 
-  is_in_slot = @stations[sender].is_in_slot(at, @air.airtime)
-  message = Message { sender, at, value, is_in_slot, has_collided, lost_by }
-  @tally.count(message)
-  message
+  lockstep.advance_listeners(last)
+  messages
 }

@@ -28,19 +28,21 @@ const max_slots = (1 << 62) + 1
 
 spec fn Timetable.beginning(self, number: Int) -> Int { number * @frame + @first }
 
+pub spec fn Timetable.slot(self) -> Slot { Slot { first: @first, length: @length } }
+
 // All of these cycles lie within the slot with this number.
-spec fn Timetable.is_within(self, number: Int, from: Int, cycles: Int) -> Bool {
-  @beginning(number) <= from and from + cycles <= @beginning(number) + @length
+spec fn is_within(slot: Slot, frame: Int, number: Int, from: Int, cycles: Int) -> Bool {
+  beginning = number * frame + slot.first
+  beginning <= from and from + cycles <= beginning + slot.length
 }
 
-pub spec fn Timetable.slot(self) -> Slot { Slot { first: @first, length: @length } }
+spec fn Timetable.is_within(self, number: Int, from: Int, cycles: Int) -> Bool {
+  is_within(@slot(), @frame, number, from, cycles)
+}
 
 pub spec fn is_in_a_slot(slot: Slot, frame: Int, from: Int, cycles: Int) -> Bool {
   opaque
-  any number: Int {
-    number * frame + slot.first <= from
-      and from + cycles <= number * frame + slot.first + slot.length
-  }
+  any number: Int { is_within(slot, frame, number, from, cycles) }
 }
 
 // The slot doesn't begin before the starting cycle, and no message has started in it.

@@ -1,0 +1,360 @@
+// The machines of a network and the air between them, partway through a run. The claims here say
+// when it's safe to run a machine or deliver a message, and network.stet decides when to.
+
+import ./air { Air, Transmission }
+import ./clock { Cycle }
+import ./inbox { Input, has_added }
+import ./processor { LateInput, Report, no_end }
+import ./setup { Airtime }
+import ./station { Role, Station, has_only_gained, is_well_budgeted }
+import ./tally { Message, Tally, are_machines }
+
+pub type Lockstep {
+  pub readonly stations: List<Station>,
+  listeners: List<Size>,
+  pub readonly air: Air,
+  pub readonly tally: Tally,
+
+  // The last cycle of the latest piece, or -1 before the first.
+  pub readonly goal: Int = -1,
+
+  // Every machine has done all that's due by this cycle, and no listener has gone past it.
+  pub readonly done: ProofOnly<Int> = proof_only(-1),
+}
+  claim -1 <= @done <= @goal <= 1 << 62
+  claim @tally.totals.size == @stations.size and are_listeners(@listeners, @stations)
+  claim every i, station in @stations { is_in_step(station, i, @air, @done, @goal) }
+  claim every station in @stations { has_only_heard(station, @tally.log) }
+  claim is_up_to_date(@air, @done, @goal) and every it in @air.sent { it.sender < @stations.size }
+  claim is_logged(@air, @tally.log)
+  claim every message in @tally.log {
+    message.sender < @stations.size
+      and message.is_in_slot == @stations[message.sender].role.has_room(message.at)
+  }
+
+spec fn are_listeners(listeners: [Size], stations: [Station]) -> Bool {
+  are_machines(listeners, stations.size) and every i, station in stations {
+    station.role.listens == any it in listeners { it == i }
+  }
+}
+
+spec fn is_in_step(station: Station, index: Int, air: Air, done: Int, goal: Int) -> Bool {
+  station.role.index == index
+    and station.role.radio.airtime == air.airtime
+    and station.agrees_with(air)
+    and if station.role.listens {
+      station.simulated() <= done < station.next_event
+    } else {
+      station.simulated() == goal
+    }
+}
+
+// The messages that have left are those that were due to by `done`, and perhaps some that are due
+// to on the next cycle.
+spec fn is_up_to_date(air: Air, done: Int, goal: Int) -> Bool {
+  (if air.latest is some(latest) { latest.at + air.airtime <= min(done + 1, goal) })
+    and every it in air.sent { air.has_left(it) or it.at + air.airtime > done }
+}
+
+// The log has just the messages that have left the air, and says truly which of them collided.
+pub spec fn is_logged(air: Air, log: [Message]) -> Bool {
+  opaque
+  air.latest == log.last()?.transmission()
+    and (every message in log {
+      air.sent.has(message.transmission())
+        and air.has_left(message.transmission())
+        and message.has_collided == air.is_overlapped(message.transmission())
+    })
+    and every it in air.sent {
+      not air.has_left(it) or any message in log { message.transmission() == it }
+    }
+}
+
+// The input that a message becomes for a machine that hears it.
+pub spec fn is_arrival(input: Input, message: Message, role: Role) -> Bool {
+  input.at == message.at + role.radio.airtime
+    and input.channel == role.radio.channel
+    and input.value == message.value
+}
+
+// Each input from the radio is another machine's message, which has left the air and didn't
+// collide.
+pub spec fn has_only_heard(station: Station, log: [Message]) -> Bool {
+  every input in station.heard {
+    station.role.listens and any message in log {
+      is_arrival(input, message, station.role)
+        and message.sender != station.role.index
+        and not message.has_collided
+    }
+  }
+}
+
+// These are the same machines, with the same reports so far.
+pub spec fn are_the_same(before: [Station], after: [Station]) -> Bool {
+  after.size == before.size and every i, station in after {
+    station.role == before[i].role and station.reported == before[i].reported
+  }
+}
+
+pub fn Lockstep.new(take stations: List<Station>, airtime: Airtime) -> Lockstep {
+  proved require every i, station in stations {
+    station.role.index == i
+      and station.role.radio.airtime == airtime
+      and station.simulated() == -1
+      and station.outputs().is_empty()
+      and station.heard.is_empty()
+  }
+
+  claim identical(result.stations, old stations) and result.tally.log.is_empty()
+
+  var listeners = List<Size>()
+  for index, station in stations {
+    invariant are_machines(listeners, index)
+    invariant every i in 0..index {
+      stations[i].role.listens == any it in listeners { it == i }
+    }
+
+    if station.listens { listeners.push(index) }
+  }
+
+  Lockstep { tally: Tally.new(stations.size), stations, listeners, air: Air.new(airtime) }
+}
+
+pub fn Lockstep.add_inputs(edit self, index: Size, inputs: [Input]) fails LateInput {
+  proved require index < @stations.size and @stations[index].simulated() == @goal
+  proved require every input in inputs { input.channel != @stations[index].role.radio.channel }
+  claim fails == any input in inputs { input.at <= @goal }
+  claim are_the_same(old @stations, @stations)
+  claim every i, station in old @stations {
+    if succeeds and i == index {
+      has_added(station.processor.inbox, @stations[i].processor.inbox, inputs)
+        and @stations[i].processor.outputs == station.processor.outputs
+        and @stations[i].simulated() == @goal
+    } else {
+      identical(@stations[i], station)
+    }
+  }
+
+  @stations[index].add_inputs(inputs)
+}
+
+// Nothing on the air can affect a machine that doesn't listen, so those run through the whole piece
+// at its start.
+pub fn Lockstep.start_piece(edit self, last: Cycle) {
+  proved require last >= @goal
+  claim terminates
+  claim @goal == last
+    and are_the_same(old @stations, @stations)
+    and @air.airtime == old @air.airtime
+
+  @goal = last
+  for index in 0..@stations.size {
+    invariant are_the_same(old @stations, @stations) and has_only_grown(old @air, @air, @done)
+    invariant every i, station in @stations {
+      is_in_step(station, i, @air, @done, if i < index { last } else { old @goal })
+        and station.heard == (old @stations)[i].heard
+    }
+
+    invariant every it in @air.sent { it.sender < @stations.size }
+
+    if not @stations[index].listens { @stations[index].advance(last, edit @air) }
+  }
+
+  proof later_sends_change_no_report(old @air, @air, @tally.log, @done)
+}
+
+// All that has happened to the air is that messages were added, with stamps after this cycle.
+spec fn has_only_grown(before: Air, after: Air, cycle: Int) -> Bool {
+  after.airtime == before.airtime
+    and after.latest == before.latest
+    and (every it in before.sent { after.sent.has(it) })
+    and every it in after.sent { before.sent.has(it) or it.at > cycle }
+}
+
+// Once a message has left the air, nothing that's sent later can collide with it.
+proof fn later_sends_change_no_report(before: Air, after: Air, log: [Message], done: Int) {
+  require has_only_grown(before, after, done), is_logged(before, log)
+  require if before.latest is some(latest) { latest.at + before.airtime <= done + 1 }
+  claim is_logged(after, log)
+}
+
+// No message that's on the air, or that a listener has yet to send, is stamped before this cycle.
+pub spec fn Lockstep.has_nothing_before(self, cycle: Int) -> Bool {
+  (every it in @air.sent { @air.has_left(it) or it.at >= cycle })
+    and every station in @stations { not station.role.listens or station.next_event >= cycle }
+}
+
+pub fn Lockstep.earliest_possible_stamp(self) -> Int {
+  claim terminates
+  claim @has_nothing_before(result) and result >= 0 and result + @air.airtime > @done
+  claim result == no_end or not @has_nothing_before(result + 1)
+
+  var earliest: Int = @air.first_stamp() else no_end
+  for i, index in @listeners {
+    invariant earliest >= 0 and earliest + @air.airtime > @done
+    invariant earliest == no_end or not @has_nothing_before(earliest + 1)
+    invariant every it in @air.sent { @air.has_left(it) or it.at >= earliest }
+    invariant every j in 0..i { @stations[@listeners[j]].next_event >= earliest }
+
+    earliest = min(earliest, @stations[index].next_event)
+  }
+
+  earliest
+}
+
+// Runs the listeners up to and including the cycle `last`, by which no message can arrive.
+pub fn Lockstep.advance_listeners(edit self, last: Cycle) {
+  spec first = last + 1 - (old @air).airtime
+  proved require @done <= last <= @goal and @has_nothing_before(first)
+  claim terminates
+  claim @done == last
+    and are_the_same(old @stations, @stations)
+    and @air.airtime == old @air.airtime
+
+  for position, index in @listeners {
+    invariant are_the_same(old @stations, @stations) and has_only_grown(old @air, @air, @done)
+    invariant every it in @air.sent {
+      it.sender < @stations.size and (@air.has_left(it) or it.at >= first)
+    }
+
+    invariant every i, station in @stations {
+      station.role.index == i
+        and station.agrees_with(@air)
+        and station.heard == (old @stations)[i].heard
+        and station.next_event >= (old @stations)[i].next_event
+        and if station.role.listens {
+          station.simulated() <= last
+        } else {
+          station.simulated() == @goal
+        }
+    }
+
+    invariant every j in 0..position { @stations[@listeners[j]].next_event > last }
+
+    if @stations[index].next_event <= last { @stations[index].advance(last, edit @air) }
+  }
+
+  proof later_sends_change_no_report(old @air, @air, @tally.log, @done)
+  @done = proof_only(last)
+}
+
+// The rule for who gets a message, going by each machine as it was at the end of the cycle before.
+spec fn is_delivered(message: Message, before: Station, after: Station) -> Bool {
+  arrives = not message.has_collided
+    and before.role.listens
+    and before.role.index != message.sender
+    and before.processor.state is :running
+  is_full = before.unread().size == 16
+  message.is_lost_by(before.role.index) == (arrives and is_full)
+    and has_heard(before, after, arrives and not is_full, message)
+}
+
+spec fn has_heard(before: Station, after: Station, is_heard: Bool, message: Message) -> Bool {
+  if not is_heard { return identical(after, before) }
+  after.heard.last() is some(input)
+    and is_arrival(input, message, before.role)
+    and after.heard == before.heard + [input]
+    and after.unread() == before.unread() + [input]
+    and after.role == before.role
+    and after.reported == before.reported
+    and after.processor.outputs == before.processor.outputs
+    and after.simulated() == before.simulated()
+    and after.next_event >= input.at
+}
+
+// Takes the first message off the air, and gives it to the listeners unless it collided.
+pub fn Lockstep.deliver_first(edit self) -> Message {
+  proved require @air.first_stamp() is some(stamp)
+    and stamp + @air.airtime == @done + 1
+    and @done < @goal
+  claim terminates
+  claim @tally.log == old @tally.log + [result] and @air.size() == (old @air).size() - 1
+  claim are_the_same(old @stations, @stations) and @air.airtime == old @air.airtime
+  claim every i, station in @stations { is_delivered(result, (old @stations)[i], station) }
+
+  (Transmission { at, sender, value }, has_collided) = @air.remove_first()
+  is_in_slot = @stations[sender].is_in_slot(at, @air.airtime)
+  var message = Message { sender, at, value, is_in_slot, has_collided }
+  if not has_collided {
+    broadcast(edit message, edit @stations, @listeners, @air.airtime)
+  }
+
+  @tally.count(message)
+  message
+}
+
+// Gives a message to each listener but its sender, and notes those that lose it.
+fn broadcast(
+  edit message: Message,
+  edit stations: List<Station>,
+  listeners: [Size],
+  airtime: Airtime,
+) {
+  spec arrival = (old message).at + airtime
+  proved require not message.has_collided and message.lost_by.is_empty() and arrival <= 1 << 62
+  proved require are_listeners(listeners, stations)
+  proved require every i, station in stations {
+    station.role.index == i
+      and station.role.radio.airtime == airtime
+      and (every input in station.heard { input.at < arrival })
+      and if station.role.listens { station.simulated() < arrival <= station.next_event }
+  }
+
+  claim message == Message { ..old message, lost_by: message.lost_by }
+  claim stations.size == old stations.size and are_machines(message.lost_by, stations.size)
+  claim every i, station in stations { is_delivered(message, (old stations)[i], station) }
+
+  for position, index in listeners {
+    invariant message == Message { ..old message, lost_by: message.lost_by }
+    invariant stations.size == old stations.size
+    invariant are_machines(message.lost_by, listeners.get(position) else stations.size)
+    invariant every i, station in stations {
+      if i < (listeners.get(position) else stations.size) {
+        is_delivered(message, (old stations)[i], station)
+      } else {
+        identical(station, (old stations)[i])
+      }
+    }
+
+    if index != message.sender and stations[index].hear(message.at + airtime, message.value) {
+      message.lost_by.push(index)
+    }
+  }
+}
+
+// Ends the piece for every machine.
+pub fn Lockstep.end_piece(edit self) -> List<Report> {
+  proved require @done == @goal >= 0
+  claim terminates
+  claim @stations.size == old @stations.size and result.size == @stations.size
+  claim every i, station in @stations {
+    has_reported((old @stations)[i], station, result[i], @goal)
+  }
+
+  var reports = List<Report>()
+  for index in 0..@stations.size {
+    invariant @stations.size == old @stations.size and reports.size == index
+    invariant every i, station in @stations {
+      if i < index {
+        has_reported((old @stations)[i], station, reports[i], @goal)
+      } else {
+        identical(station, (old @stations)[i])
+      }
+    }
+
+    reports.push(@stations[index].report(@goal))
+  }
+
+  reports
+}
+
+pub spec fn has_reported(before: Station, after: Station, report: Report, last: Int) -> Bool {
+  after.reported == before.reported + report.outputs
+    and after.outputs() == before.outputs()
+    and after.processor.outputs.is_empty()
+    and after.simulated() == last
+    and after.role == before.role
+    and after.heard == before.heard
+    and is_well_budgeted(report)
+    and (report.state is not :running or report.cycle >= last)
+}
