@@ -268,6 +268,7 @@ pub fn Lockstep.deliver_first(edit self) -> Message {
     and stamp + @air.airtime == @done + 1
     and @done < @goal
   claim terminates
+  claim result.at + @air.airtime == @done + 1
   claim @tally.log == old @tally.log + [result] and @air.size() == (old @air).size() - 1
   claim are_the_same(old @stations, @stations) and @air.airtime == old @air.airtime
   claim every i, station in @stations { is_delivered(result, (old @stations)[i], station) }

@@ -4,12 +4,16 @@
 // rounds, each of which starts at the earliest thing that's still to be dealt with and lasts for an
 // airtime. Whatever lies between one round and the next is idle, and is skipped.
 
+part network_rules
+
+import ./air { Transmission }
 import ./clock { Cycle }
 import ./inbox { Input, has_added }
-import ./lockstep { Lockstep, are_the_same, has_reported }
-import ./processor { LateInput, Report }
+import ./instructions
+import ./lockstep { Lockstep, are_the_same, has_only_heard }
+import ./processor { LateInput, Output, Report }
 import ./setup { BadNetwork, Machine, Radio }
-import ./station { Role, Station }
+import ./station { Role, Station, is_well_budgeted }
 import ./tally { Message, Totals, adds_up }
 
 // What happened in one call of `run_until`.
@@ -36,7 +40,7 @@ BadInputs is Shown {
 }
 
 pub type Network { radio: Radio, lockstep: Lockstep }
-  claim @lockstep.done == @lockstep.goal
+  claim @lockstep.done == @lockstep.goal and @lockstep.air.airtime == @radio.airtime
   claim every station in @lockstep.stations {
     station.role.radio == @radio
       and station.simulated() == @lockstep.goal
@@ -46,16 +50,23 @@ pub type Network { radio: Radio, lockstep: Lockstep }
 // Loads the machines, whose first instructions will all start on the cycle `start`.
 pub fn Network.new(radio: Radio, machines: [Machine], start: Cycle = 0) -> Network
     fails BadNetwork {
+  claim succeeds
+    == (setup.is_allowed(radio, machines)
+      and every machine in machines { instructions.decode(machine.program) succeeds })
+  claim if fails reason { reason.is_true_of(radio, machines) }
+  claim if succeeds {
+    result.radio == radio
+      and result.simulated() == -1
+      and result.log().is_empty()
+      and are_fresh(result.lockstep.stations, machines, radio, start)
+      and result.lockstep.stations.size == machines.size
+  }
+
   setup.check(radio, machines)
   var stations = List<Station>()
   for index, machine in machines {
-    invariant stations.size == index and every i, station in stations {
-      station.role
-          == Role { index: i, radio, start, slot: machines[i].slot, listens: machines[i].listens }
-        and station.simulated() == -1
-        and station.outputs().is_empty()
-        and station.heard.is_empty()
-    }
+    invariant stations.size == index and are_fresh(stations, machines, radio, start)
+    invariant every i in 0..index { instructions.decode(machines[i].program) succeeds }
 
     station = Station.new(index, machine, radio, start) catch reason {
       fail :bad_program(index, reason)
@@ -70,6 +81,21 @@ pub fn Network.new(radio: Radio, machines: [Machine], start: Cycle = 0) -> Netwo
 // Adds inputs for one machine, in any order, for cycles that haven't been simulated yet. If one is
 // refused, none of them is added.
 pub fn Network.add_inputs(edit self, machine: Int, inputs: [Input]) fails BadInputs {
+  claim fails
+    == (not (0 <= machine < @lockstep.stations.size)
+      or any input in inputs { input.channel == @radio.channel or input.at <= @simulated() })
+  claim if fails reason { reason.machine() == machine }
+  claim @simulated() == (old self).simulated() and @log() == (old self).log()
+  claim are_the_same(old @lockstep.stations, @lockstep.stations)
+  claim every i, station in @lockstep.stations {
+    before = (old @lockstep.stations)[i]
+    if succeeds and i == machine {
+      has_added(before.processor.inbox, station.processor.inbox, inputs)
+    } else {
+      identical(station, before)
+    }
+  }
+
   if not (0 <= machine < @lockstep.stations.size) { fail :no_such_machine(machine) }
   if @radio.is_used_by(inputs) { fail :radio_input(machine) }
   @lockstep.add_inputs(machine, inputs) catch reason { fail :late(machine, reason) }
@@ -78,6 +104,30 @@ pub fn Network.add_inputs(edit self, machine: Int, inputs: [Input]) fails BadInp
 // Simulates every cycle up to and including `last`.
 pub fn Network.run_until(edit self, last: Cycle) -> NetworkReport {
   claim terminates
+  claim @simulated() == max(last, (old self).simulated())
+
+  // The log is all the reports' messages, and each is reported in the piece in which it leaves.
+  claim @log() == (old self).log() + result.messages and tally.is_in_order(@log())
+  claim leave_between(result.messages, @radio.airtime, (old self).simulated(), last)
+  claim @logs_every_message() and @logs_truly()
+  claim every station in @lockstep.stations { has_only_heard(station, @log()) }
+
+  claim result.machines.size == @lockstep.stations.size
+    and result.totals.size == @lockstep.stations.size
+  claim every i, station in @lockstep.stations {
+    has_reported_piece((old @lockstep.stations)[i], station, result.machines[i], last)
+      and adds_up(result.totals[i], @log(), i)
+      and result.totals[i].silent_slots == station.silent_slots(@simulated())
+  }
+
+  // Of what has been sent, it only keeps what's still on the air and each listener's 16.
+  claim every it in @lockstep.air.sent {
+    @lockstep.air.is_waiting(it) == (it.at <= @simulated() < it.at + @radio.airtime)
+  }
+
+  claim every station in @lockstep.stations {
+    station.unread().size <= 16 and station.processor.outputs.is_empty()
+  }
 
   goal = max(last, @lockstep.goal)
   messages = run_rounds(edit @lockstep, goal)
@@ -86,6 +136,8 @@ pub fn Network.run_until(edit self, last: Cycle) -> NetworkReport {
     Totals { ..@lockstep.tally.totals[i], silent_slots: @lockstep.stations[i].count_silent(goal) }
   })
 
+  proof sends_are_on_the_air(self)
+  proof log_is_true(self)
   NetworkReport { machines, messages, totals }
 }
 
@@ -95,7 +147,9 @@ fn run_rounds(edit lockstep: Lockstep, last: Cycle) -> List<Message> {
   proved require last >= lockstep.goal
   claim terminates
   claim lockstep.done == last and lockstep.goal == last
+  claim lockstep.air.airtime == old lockstep.air.airtime
   claim lockstep.tally.log == old lockstep.tally.log + result
+  claim leave_between(result, lockstep.air.airtime, old lockstep.done, last)
   claim are_the_same(old lockstep.stations, lockstep.stations)
 
   lockstep.start_piece(last)
@@ -104,6 +158,8 @@ fn run_rounds(edit lockstep: Lockstep, last: Cycle) -> List<Message> {
   while stamp <= last - airtime {
     invariant lockstep.goal == last and lockstep.air.airtime == airtime
     invariant lockstep.tally.log == old lockstep.tally.log + messages
+    invariant leave_between(messages, airtime, old lockstep.done, last)
+      and lockstep.done >= old lockstep.done
     invariant are_the_same(old lockstep.stations, lockstep.stations)
     invariant lockstep.has_nothing_before(stamp) and stamp >= 0 and stamp + airtime > lockstep.done
     decreases last - stamp
@@ -114,6 +170,7 @@ fn run_rounds(edit lockstep: Lockstep, last: Cycle) -> List<Message> {
       invariant lockstep.goal == last and lockstep.air.airtime == airtime
       invariant lockstep.done == stamp + airtime - 1
       invariant lockstep.tally.log == old lockstep.tally.log + messages
+      invariant leave_between(messages, airtime, old lockstep.done, last)
       invariant are_the_same(old lockstep.stations, lockstep.stations)
       decreases lockstep.air.size()
 
