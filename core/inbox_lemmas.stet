@@ -188,13 +188,6 @@ proof fn size_of_joined(batches: [Batch]) {
   if batches.size > 0 { size_of_joined(batches[..batches.size - 1]) }
 }
 
-proof fn sorted_stays_as_it_is(inputs: [Input]) {
-  require is_in_order(inputs)
-  claim by_time(inputs) == inputs
-
-  if inputs.size > 0 { sorted_stays_as_it_is(inputs[..inputs.size - 1]) }
-}
-
 // Adding inputs makes none up, and those that come after all the others just go at the end.
 pub proof fn what_was_added(before: Inbox, after: Inbox, inputs: [Input], channel: u8) {
   require has_added(before, after, inputs)
@@ -206,8 +199,6 @@ pub proof fn what_was_added(before: Inbox, after: Inbox, inputs: [Input], channe
 
   claim if is_in_order(given) { after.unread(channel) == given }
 
-  prove is_stable_sort(after.unread(channel), given)
   stable_sort_is_by_time(after.unread(channel), given)
   sources_are_right(given)
-  if is_in_order(given) { sorted_stays_as_it_is(given) }
 }

@@ -109,11 +109,6 @@ pub fn Lockstep.new(take stations: List<Station>, airtime: Airtime) -> Lockstep 
 
   var listeners = List<Size>()
   for index, station in stations {
-    invariant are_machines(listeners, index)
-    invariant every i in 0..index {
-      stations[i].role.listens == any it in listeners { it == i }
-    }
-
     if station.listens { listeners.push(index) }
   }
 
@@ -191,9 +186,6 @@ pub fn Lockstep.earliest_possible_stamp(self) -> Int {
 
   var earliest: Int = @air.first_stamp() else no_end
   for i, index in @listeners {
-    invariant earliest >= 0 and earliest + @air.airtime > @done
-    invariant earliest == no_end or not @has_nothing_before(earliest + 1)
-    invariant every it in @air.sent { @air.has_left(it) or it.at >= earliest }
     invariant every j in 0..i { @stations[@listeners[j]].next_event >= earliest }
 
     earliest = min(earliest, @stations[index].next_event)
@@ -306,8 +298,6 @@ fn broadcast(
   claim every i, station in stations { is_delivered(message, (old stations)[i], station) }
 
   for position, index in listeners {
-    invariant message == Message { ..old message, lost_by: message.lost_by }
-    invariant stations.size == old stations.size
     invariant are_machines(message.lost_by, listeners.get(position) else stations.size)
     invariant every i, station in stations {
       if i < (listeners.get(position) else stations.size) {

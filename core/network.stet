@@ -156,28 +156,22 @@ fn run_rounds(edit lockstep: Lockstep, last: Cycle) -> List<Message> {
   airtime = lockstep.air.airtime
   var messages = List<Message>(), stamp = lockstep.earliest_possible_stamp()
   while stamp <= last - airtime {
-    invariant lockstep.goal == last and lockstep.air.airtime == airtime
-    invariant lockstep.tally.log == old lockstep.tally.log + messages
     invariant leave_between(messages, airtime, old lockstep.done, last)
       and lockstep.done >= old lockstep.done
-    invariant are_the_same(old lockstep.stations, lockstep.stations)
+
+    // Nothing that's still to be dealt with is before the round, or should have left the air yet.
     invariant lockstep.has_nothing_before(stamp) and stamp >= 0 and stamp + airtime > lockstep.done
     decreases last - stamp
 
     // This finds all that could collide with a message that has that stamp.
     lockstep.advance_listeners(stamp + airtime - 1)
     while lockstep.air.first_stamp() == stamp {
-      invariant lockstep.goal == last and lockstep.air.airtime == airtime
-      invariant lockstep.done == stamp + airtime - 1
       invariant lockstep.tally.log == old lockstep.tally.log + messages
-      invariant leave_between(messages, airtime, old lockstep.done, last)
-      invariant are_the_same(old lockstep.stations, lockstep.stations)
       decreases lockstep.air.size()
 
       messages.push(lockstep.deliver_first())
     }
 
-    prove lockstep.has_nothing_before(stamp + 1)
     stamp = lockstep.earliest_possible_stamp()
   }
 

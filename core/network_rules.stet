@@ -73,11 +73,6 @@ spec fn BadInputs.machine(self) -> Int {
 proof fn sends_are_on_the_air(network: Network) {
   claim every it: Transmission { network.was_sent(it) == network.lockstep.air.sent.has(it) }
   claim every it in network.lockstep.air.sent { it.at <= network.simulated() }
-
-  prove every station in network.lockstep.stations { station.outputs() == station.reported }
-  prove every station in network.lockstep.stations {
-    every output in station.reported { output.at <= network.simulated() }
-  }
 }
 
 proof fn log_is_true(network: Network) {
@@ -87,7 +82,6 @@ proof fn log_is_true(network: Network) {
   prove every message in network.log() {
     message.has_collided == network.has_a_send_near(message.transmission())
   } by {
-    prove message.has_collided == network.lockstep.air.is_overlapped(message.transmission())
     near_sends_overlap(network, message.transmission())
   }
 }

@@ -63,8 +63,6 @@ pub fn check(radio: Radio, machines: [Machine]) fails BadNetwork {
   if machines.size > max_machines { fail :too_many_machines }
 
   for index, machine in machines {
-    invariant are_allowed(radio, machines, index)
-
     if radio.is_used_by(machine.inputs) { fail :radio_input(index) }
     slot = machine.slot else continue
     if slot.length < radio.airtime { fail :short_slot(index) }

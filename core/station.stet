@@ -197,7 +197,6 @@ pub fn Station.hear(edit self, at: Cycle, value: u32) -> Bool {
 
   input = Input { at, channel: @channel, value }
   @processor.add_inputs([input]) catch _ { panic("no listener runs past a message's arrival") }
-  prove is_in_order((old self).unread() + [input])
   proof what_was_added(old @processor.inbox, @processor.inbox, [input], @channel)
   @next_event = @processor.next_event()
   @heard = proof_only(@heard + [input])

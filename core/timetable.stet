@@ -81,14 +81,7 @@ pub fn Timetable.has_room(self, stamp: Cycle, airtime: Airtime) -> Bool {
   claim result == is_in_a_slot(@slot(), @frame, stamp, airtime)
   claim result == @is_within(stamp / @frame, stamp, airtime)
 
-  prove every number: Int {
-    not @is_within(number, stamp, airtime) or number == stamp / @frame
-  } by {
-    is_in_its_own_frame(self, number, stamp, airtime)
-  }
-
   offset = stamp % @frame - @first
-  prove offset == stamp - @beginning(stamp / @frame)
   prove (0 <= offset and offset + airtime <= @length) == @is_within(stamp / @frame, stamp, airtime)
   0 <= offset and offset + airtime <= @length
 }
@@ -99,13 +92,7 @@ pub fn Timetable.note_message(edit self, stamp: Cycle) {
   claim @stamps == old @stamps + [stamp]
 
   number = stamp / @frame
-  prove every other: Int { not @is_within(other, stamp, 1) or other == number } by {
-    is_in_its_own_frame(self, other, stamp, 1)
-  }
-
-  prove every earlier in 0..number { @beginning(earlier) + @length <= stamp } by {
-    are_a_frame_apart(@frame, earlier, number)
-  }
+  prove every other: Int { not @is_within(other, stamp, 1) or other == number }
 
   if @has_room(stamp, airtime: 1) and number >= @first_unused {
     @skipped += number - @first_unused
@@ -113,13 +100,6 @@ pub fn Timetable.note_message(edit self, stamp: Cycle) {
   }
 
   @stamps = proof_only(@stamps + [stamp])
-  proof count_with_a_run(
-    n => (old self).is_unused(n),
-    n => @is_unused(n),
-    old @first_unused,
-    old @first_unused + @skipped - old @skipped,
-    @first_unused,
-  )
 }
 
 // Counts the silent slots that have ended by the cycle `last`.
@@ -128,10 +108,6 @@ pub fn Timetable.count_silent(self, last: Cycle) -> Int {
   claim result == @silent_slots(last)
 
   ended = (last + @frame - @first - @length) / @frame
-  prove every number: Int { (number < ended) == (@beginning(number) + @length <= last) } by {
-    are_a_frame_apart(@frame, number, ended)
-    are_a_frame_apart(@frame, ended - 1, number)
-  }
 
   proof count_with_a_run(
     n => @is_unused(n),
@@ -142,18 +118,6 @@ pub fn Timetable.count_silent(self, last: Cycle) -> Int {
   )
 
   @skipped + max(ended - @first_unused, 0)
-}
-
-proof fn are_a_frame_apart(frame: Int, earlier: Int, later: Int) {
-  require frame > 0
-  claim if earlier < later { earlier * frame + frame <= later * frame }
-}
-
-proof fn is_in_its_own_frame(timetable: Timetable, number: Int, from: Cycle, cycles: Airtime) {
-  claim if timetable.is_within(number, from, cycles) { number == from / timetable.frame }
-
-  are_a_frame_apart(timetable.frame, number, from / timetable.frame)
-  are_a_frame_apart(timetable.frame, from / timetable.frame, number)
 }
 
 // The new test agrees with the old one below `from`, and from there only holds until `to`.
@@ -174,7 +138,5 @@ proof fn count_with_a_run(
 
   if end > from {
     count_with_a_run(before, after, from, min(to, end - 1), end - 1)
-  } else {
-    count_same(range_list(0, from), before, after)
   }
 }
