@@ -129,6 +129,10 @@ t + airtime, even if its sender stops. Other channels stay private.
 A slot is *silent* if it began on or after the starting cycle, has ended, and its owner started no message
 in it. That goes for a stopped machine too.
 
+Between pieces, a network keeps each listener's unread messages, and those that are still on the air. So a
+flood's memory grows for one airtime, and then stops. The most is 1.9 GB, for 256 machines that do nothing
+but send with the longest airtime.
+
 ## The processor
 
 It has 16 registers of 32 bits, 64 KiB of data memory, and 256 channels for input and output.
@@ -223,6 +227,27 @@ The proofs start from the decoded instructions and the costs in
 registers as given. [core/trace.stet](core/trace.stet) has the rules that each step of a run is proved
 to keep, and [core/nesting.stet](core/nesting.stet) has those for a report's budgets.
 
+A network's machines are the same processors, and each stretch that one runs keeps those rules. For every
+network, and any pieces:
+
+- **Every message is reported once,** in the piece in which it leaves the air, by stamp and then in the
+  machines' order. The messages are just the radio sends among the machines' outputs.
+- **What's said of it is true.** It's marked as collided exactly when another send, earlier or later, is
+  less than an airtime from it, and as in slot exactly when it lies within one of its sender's slots.
+- **Nobody hears a message early, or twice, or if it collided.** Each input on the radio channel is another
+  machine's message, and arrives as that leaves the air. Every other listener that's still running at the
+  end of the cycle before gets it, unless it held 16 then, and just those are listed as losing it.
+- **The totals are exact.** They count the messages in all the reports so far, and the silent slots.
+- **A refusal is exact.** A setup or a batch is refused just when the rules above say, and names the
+  machines at fault. A setup's reason is true of it, and a refused batch adds nothing. Which reason a batch
+  gets, why a program is bad, and the wording are only tested.
+- **The radio can't pile anything up between calls.** A network holds no outputs, no message that has left
+  the air, and at most 16 unread ones for each listener. What that comes to in bytes is only tested.
+- **Every run ends, and none crashes,** with the same exception for memory.
+
+[core/network_rules.stet](core/network_rules.stet) and [core/lockstep_rules.stet](core/lockstep_rules.stet)
+have the terms that those are proved in.
+
 ## What's only tested
 
 - Decoding, which programs are refused, the costs, what arithmetic, loads and stores do, and that a bad
@@ -233,6 +258,10 @@ to keep, and [core/nesting.stet](core/nesting.stet) has those for a report's bud
 - That a run in pieces gives the same results as a run in one go, and stays quick however many inputs
   are waiting.
 - That no piece of a long run asks for more memory than its own events need.
+- That each machine on a network does just what it would do alone, and that neither the pieces nor the
+  order of the machines changes anything. Random networks are run in each of those ways, for 600 cycles and
+  for over a lap. The short runs are also compared with a separate model that counts every cycle.
+- That a network skips idle stretches.
 - The assembler, including the lengths that it refuses, apart from not crashing.
 
 One thing is checked as your program runs: it panics if it gives a cycle that's negative or above 2^62.
@@ -249,3 +278,16 @@ Use `1 << 62` for "until it stops", and test a number from outside with `punctua
 | 10 million inputs, out of order | 30 million | 1.5 s |
 | A million replies, each added ahead of a timetable of a million inputs | 6 million | 0.2 s |
 | 10 million budgets that expire 256 at a time, in one report | 21 million | 0.3 s, in 0.6 GB |
+
+[bench/network.stet](bench/network.stet) gave these.
+
+| Network | Messages | Time |
+|-|-|-|
+| An hour at 100 MHz of 20 machines and a base, in pieces of a second | 7.2 million | 2.2 s |
+| 256 machines that all hear each other | 25,600, each heard 255 times | 0.9 s |
+| 256 listeners that flood the longest airtime | 5.1 million | 2.1 s |
+| One listener that runs 2 million instructions, among 255 that wait, with an airtime of 1 | 1 | 1.2 s |
+
+A machine that doesn't listen runs as fast as it would alone, apart from its messages. Listeners are kept
+within an airtime of each other, so one that's always busy is slower when the airtime is very short, and
+more so among many other listeners.
