@@ -1,11 +1,15 @@
 # Notes
 
 ## Open questions
-None.
+- Should `adjust` move a `deadline` that's already open? I took it that it shouldn't: the budget keeps the
+  true cycle that it got when it opened, even if the clock no longer shows its time then. Otherwise code in
+  an inner budget could put off the deadline around it, against rule 1, or jump the clock over it, so that
+  there'd be no "very cycle" for rule 4.
 
 ## Rules that must always hold
 1. An inner budget can never extend the deadline around it.
-2. Nothing after a timed wait runs early, even when the clock wraps.
+2. Nothing after a timed wait runs early, even when the clock wraps. `until` and `slot` go by the machine's
+   own clock, wherever `adjust` has moved it.
 3. When several deadlines expire together, the outermost handler runs and the inner ones are
    discarded.
 4. A missed deadline traps on that very cycle. Nothing in the budget is sent after it, and work that
@@ -23,6 +27,8 @@ None.
     size of my pieces nor the order of the machines changes what happens.
 12. Rules 1 to 9 hold on a network too. Firmware that floods the radio or never reads it can't make
     memory keep growing from piece to piece.
+13. Moving a machine's clock never moves another machine's clock, an input's arrival or the network's slots.
+14. Firmware that doesn't use `adjust` keeps its bytes, its answers and its speed.
 
 ## Other rules
 - A run has no limit on instructions. Its last cycle bounds it.
@@ -44,6 +50,12 @@ None.
 - A program is refused before it runs if any instruction, reached or not, has an unknown opcode, writes
   to r0 or a register that doesn't exist, or names a label outside the program. Unused fields are
   ignored.
+- A move is limited only by where it leaves the offset. So `adjust 0x8000_0000`, which is −2^31, faults
+  unless the offset is above 0.
+- The assembler takes any 32-bit number for `adjust`, and keeps its low 32 bits. So `adjust 3_000_000_000`
+  moves the clock back, and `adjust -3_000_000_000` moves it forward.
+- After a move back, `until` and `slot` can wait again for a time that the clock has already shown. A slot
+  that a move forward jumps over is missed until the next frame.
 
 On a network:
 - A message that a full listener loses never becomes its input, so rule 6 doesn't cover it. A message
