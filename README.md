@@ -47,7 +47,7 @@ missed, with slack 0
 | `processor.add_inputs(inputs)` | Adds inputs. It fails if one is for a cycle that's been simulated. |
 
 A `Report` has the `outputs`, the `budgets` that ended (`met`, `missed` or `discarded`), the
-`open_budgets`, the `state` (`running`, `halted` or `faulted`) and the `registers`.
+`open_budgets`, the `state` (`running`, `halted` or `faulted`), the `registers` and the clock's `offset`.
 
 Run a long stretch in pieces. A report holds every event, and only waits are skipped, so firmware that
 spins in a loop is run an instruction at a time, all the way to `until`. Firmware can't make a processor
@@ -151,7 +151,8 @@ cycles from 0 to 2^62, but firmware's clock shows only the low 32 bits.
 | `time rd` | 1 | Reads the clock. |
 | `sleep v` | 1 | Waits for v more cycles, which can be up to 2^32 − 1. |
 | `until v, late` | 1 | Waits until the clock shows v. If that has passed, it goes to `late` at once, and so it does if v is 2^31 or more cycles ahead, which looks the same. |
-| `slot ra, v` | 1 | Waits until v cycles into a frame of ra cycles. Frames start from cycle 0, and a wrap doesn't shift them. |
+| `slot ra, v` | 1 | Waits until v cycles into a frame of ra cycles. Frames start wherever the cycle plus the offset is a multiple of ra, even below 0, and a wrap doesn't shift them. |
+| `adjust v` | 1 | Moves the clock forward by v cycles. A v of 2^31 or more counts as negative, so `adjust -30` moves it back by 30. |
 | `budget v, handler` | 1 | Opens a budget that ends v cycles later, which can be up to 2^31 − 1. A v of 2^31 or more counts as negative, and traps at once. Its `wanted` is then 2^32 − v cycles before it opened. |
 | `deadline v, handler` | 1 | Opens a budget that ends when the clock shows v. A time that `until` would call late traps at once. |
 | `end` | 1 | Closes the innermost budget. |
@@ -169,6 +170,12 @@ cycles from 0 to 2^62, but firmware's clock shows only the low 32 bits.
 | `jump label`, `call label`, `goto v` | 2 | Jumps. `call` leaves the next address in r15, so `goto r15` returns. |
 | `halt` | 1 | Stops. |
 
+**The offset** is the sum of a machine's moves, and starts at 0. On cycle t its clock shows the low 32 bits
+of t + offset, and `time`, `until`, `deadline` and `slot` go by that. The lengths of `sleep` and `budget` are
+plain counts of cycles, and a budget that's already open keeps its cycle, even if `deadline` opened it. The
+cycles that you give or get back are true ones: inputs, stamps, budgets and the ends of pieces. So are a
+network's frames and slots, so a machine whose clock is too far out sends out of slot.
+
 **Budgets** nest up to 256 deep. Each gets the deadline that it asks for, or the one around it if that's
 sooner, and its `end` has to finish by then. Otherwise, on the deadline's own cycle, the instruction
 that's under way is abandoned, every budget with that deadline is closed, and the handler of the
@@ -176,9 +183,10 @@ outermost of them starts. A handler is ordinary code that's still inside any bud
 doesn't return, and needs no `end` for its own budget.
 
 **A fault** stops the processor. The faults are running outside the program, an address outside memory,
-dividing by zero, a channel above 255, a slot outside its frame, `end` or `slack` with no budget, and
-`too_deep`, which is a `budget` or `deadline` when 256 are open already. That one opens nothing, and the
-256 are reported as open.
+dividing by zero, a channel above 255, a slot outside its frame, `end` or `slack` with no budget,
+`bad_adjustment` and `too_deep`. `bad_adjustment` is a move that would put the offset 2^31 or more from 0,
+either way, and it moves nothing. `too_deep` is a `budget` or `deadline` when 256 are open already. It opens
+nothing, and the 256 are reported as open.
 
 **In assembly,** a line ends with LF, CR LF or a lone CR. `;` starts a comment, `name:` is a label and
 `name = 1000` is a constant, which can use the names above it. Numbers are decimal or `0x` hex, and can

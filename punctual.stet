@@ -27,6 +27,7 @@ pub type Fault = datapath.Fault
 pub type Input = inbox.Input
 pub type LateInput = processor.LateInput
 pub type Mistake = assembler.Mistake
+pub type Offset = clock.Offset
 pub type Outcome = budgets.Outcome
 pub type Output = processor.Output
 pub type Processor = processor.Processor

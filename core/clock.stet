@@ -1,7 +1,8 @@
 // Time, which is counted in cycles.
 //
-// Firmware sees a 32-bit clock that wraps. A time that it names is turned into a full count of
-// cycles here, once, so nothing else has to compare numbers that may have wrapped.
+// Firmware sees a 32-bit clock that wraps, and that it can move. A time that it names is turned
+// into a true, full count of cycles here, once, so nothing else has to compare numbers that may
+// have wrapped or moved.
 
 // A time as the caller sees it, which never wraps. At 1 GHz the last one is 146 years away, and the
 // limit leaves room to add any wait or budget to it.
@@ -13,29 +14,33 @@ pub type Upcoming = Int where 0 <= it <= (1 << 62) + lap
 // The clock shows the same time again after this many cycles.
 pub const lap = 1 << 32
 
-// Returns what the clock shows on a cycle.
-pub fn reading(cycle: Upcoming) -> u32 {
-  claim result == cycle % lap
+// How far firmware has moved its clock ahead of the true cycle.
+pub type Offset = Int where -lap / 2 < it < lap / 2
 
-  u32.wrap(cycle)
+// Returns what the clock shows on a cycle.
+pub fn reading(cycle: Upcoming, offset: Offset) -> u32 {
+  claim result == (cycle + offset).floor_mod(lap)
+
+  u32.wrap(cycle + offset)
 }
 
 // Returns the cycle nearest to `now` on which the clock shows `time`. Half a lap away counts as the
 // past, which may be before cycle 0.
-pub fn nearest_cycle(time: u32, now: Upcoming) -> Int {
-  claim result.floor_mod(lap) == time
+pub fn nearest_cycle(time: u32, now: Upcoming, offset: Offset) -> Int {
+  claim (result + offset).floor_mod(lap) == time
   claim now - lap / 2 <= result < now + lap / 2
 
-  now + i32.wrap(time -% reading(now))
+  now + i32.wrap(time -% reading(now, offset))
 }
 
-// Returns the first cycle, from `now` on, that's `offset` cycles into a frame. Frames are counted
-// from cycle 0 and not from the clock, whose wrap would shift them unless the period divided a lap.
-pub fn next_slot(period: u32, offset: u32, now: Upcoming) -> Int {
-  require offset < period
-  claim result % period == offset
+// Returns the first cycle, from `now` on, that's `phase` cycles into a frame. Frames are counted
+// from where the cycle plus the offset is 0, and not from the clock's 32 bits, whose wrap would
+// shift them unless the period divided a lap.
+pub fn next_slot(period: u32, phase: u32, now: Upcoming, offset: Offset) -> Int {
+  require phase < period
+  claim (result + offset).floor_mod(period) == phase
   claim now <= result < now + period
 
-  in_this_frame = now - now % period + offset
+  in_this_frame = now - (now + offset).floor_mod(period) + phase
   if in_this_frame >= now { in_this_frame } else { in_this_frame + period }
 }

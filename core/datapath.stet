@@ -1,6 +1,6 @@
 // The registers and memory, and the inner loop, which runs the instructions that only use those.
 
-import ./clock { Cycle }
+import ./clock { Cycle, Offset }
 import ./instructions { Instruction, Op, max_instructions, register_count }
 import ./trace { Position, Step, Trace }
 
@@ -16,10 +16,12 @@ pub type Fault =
   | bad_slot
   | no_budget
   | too_deep
+  | bad_adjustment
 
 pub data Datapath {
   // The instruction at pc starts on this cycle.
   now: Cycle,
+  offset: Offset = 0,
   pc: Size = 0,
   executed: Int = 0,
   registers: [u32; register_count] = [0; register_count],
@@ -149,7 +151,7 @@ inline fn Datapath.execute(edit self, instruction: Instruction) -> Size? fails F
     :bne => if left != value { return instruction.target }
     :blt => if left < value { return instruction.target }
     :bge => if left >= value { return instruction.target }
-    :halt | :send | :recv | :poll | :time | :sleep | :until | :slot => return none
+    :halt | :send | :recv | :poll | :time | :sleep | :until | :slot | :adjust => return none
     :budget | :deadline | :end | :slack => return none
   }
 

@@ -65,6 +65,7 @@ pub table Op | code: u8 | cost: Int | shape: Shape       | mnemonic: Str = name 
   sleep      | 0x51     | 1         | :value
   until      | 0x52     | 1         | :value_target
   slot       | 0x53     | 1         | :left_value
+  adjust     | 0x54     | 1         | :value
   budget     | 0x60     | 1         | :value_target
   deadline   | 0x61     | 1         | :value_target
   end        | 0x62     | 1         | :bare

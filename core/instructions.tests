@@ -46,7 +46,7 @@ test "a program can be as long as a destination can reach" {
 table destination_kind(opcode: u8) -> Str {
   0x10..=0x1a or 0x20 or 0x21 or 0x41 or 0x42 or 0x50 or 0x63 => "register"
   0x30 or 0x31 or 0x33..=0x36 or 0x52 or 0x60 or 0x61 => "label"
-  0x01 or 0x22 or 0x23 or 0x32 or 0x40 or 0x51 or 0x53 or 0x62 => "unused"
+  0x01 or 0x22 or 0x23 or 0x32 or 0x40 or 0x51 or 0x53 or 0x54 or 0x62 => "unused"
   else => "unknown"
 }
 

@@ -3,7 +3,7 @@
 part processor_rules
 
 import ./budgets { Budget, Budgets, Opening }
-import ./clock { Cycle, Upcoming }
+import ./clock { Cycle, Offset, Upcoming }
 import ./datapath { Datapath, Fault, only_computes }
 import ./inbox { Inbox, Input, has_added, what_was_added }
 import ./instructions { BadProgram, Instruction, max_instructions, register_count }
@@ -27,6 +27,10 @@ pub data Report {
 
   // The cycle on which the processor stopped, or else the last one that's been simulated.
   cycle: Cycle,
+
+  // How far `adjust` has moved the clock, in all. The report's cycles are true ones, and leave it
+  // out.
+  offset: Offset,
 
   // The address of the instruction that stopped it, or else of the one that's under way.
   address: Size,
@@ -162,6 +166,7 @@ pub fn Processor.run_until(edit self, last: Cycle) -> Report {
     open_budgets: @budgets.report_open(cycle, @core.pc),
     state: @state,
     cycle,
+    offset: @core.offset,
     address: @core.pc,
     executed: @core.executed,
     registers: @core.registers,
@@ -332,8 +337,8 @@ fn Processor.finish_cycle(self, instruction: Instruction) -> Int {
   value = @core.value(instruction)
   match instruction.op {
     :sleep => ready + value
-    :until => max(ready, clock.nearest_cycle(value, ready))
-    :slot if value < left => clock.next_slot(left, value, ready)
+    :until => max(ready, clock.nearest_cycle(value, ready, @core.offset))
+    :slot if value < left => clock.next_slot(left, value, ready, @core.offset)
     :recv if u8.of(value) is some(channel) => max(ready, @inbox.next(channel)?.at else no_end)
     else => ready
   }
@@ -349,6 +354,7 @@ fn Processor.take_effect(edit self, instruction: Instruction) -> Size fails Faul
   }
 
   now = @core.now
+  offset = @core.offset
   pc = @core.pc
   value = @core.value(instruction)
   match instruction.op {
@@ -370,13 +376,14 @@ fn Processor.take_effect(edit self, instruction: Instruction) -> Size fails Faul
       has_arrived = @inbox.next(channel) is some(input) and input.at <= now
       @core.registers[instruction.result] = if has_arrived { 1 } else { 0 }
     }
-    :time => @core.registers[instruction.result] = clock.reading(now)
+    :time => @core.registers[instruction.result] = clock.reading(now, offset)
     :sleep => {}
-    :until => if clock.reading(now) != value { return instruction.target }
+    :until => if clock.reading(now, offset) != value { return instruction.target }
     :slot => if value >= @core.left(instruction) { fail :bad_slot }
+    :adjust => @core.offset = Offset.of(offset + i32.wrap(value)) else fail :bad_adjustment
     :budget | :deadline if @budgets.is_full() => fail :too_deep
     :budget => @budgets.open(pc, instruction.target, now, now + i32.wrap(value))
-    :deadline => @budgets.open(pc, instruction.target, now, clock.nearest_cycle(value, now))
+    :deadline => @budgets.open(pc, instruction.target, now, clock.nearest_cycle(value, now, offset))
     :end => @ended.push(@budgets.close(now, pc) else fail :no_budget)
     :slack => {
       deadline = @budgets.deadline() else fail :no_budget

@@ -57,6 +57,7 @@ pub fn Model.new(program: [u8], inputs: [Input], start: Int) -> Model {
     open_budgets: [],
     state: :running,
     cycle: start,
+    offset: 0,
     address: 0,
     executed: 0,
     registers: [0; 16],
@@ -88,7 +89,7 @@ fn Model.cycles_to_next_event(self, until: Int) -> Int {
   distances.push(until - @report.cycle)
   if opcode == 0x51 { distances.push(value - waited) }
   if opcode == 0x52 { distances.push(@cycles_to(value)) }
-  if opcode == 0x53 { distances.push((value - @report.cycle).floor_mod(left)) }
+  if opcode == 0x53 { distances.push((value - @moved_cycle()).floor_mod(left)) }
   distances.filter(distance => distance > 0).min() else panic("the run is over")
 }
 
@@ -133,14 +134,18 @@ fn Model.is_finished(self, fields: Fields) -> Bool {
     0x41 => value > 255 or @earliest_arrived(value) is not none
     0x51 => waited == value
     0x52 => @cycles_to(value) <= 0
-    0x53 => value >= left or @report.cycle % left == value
+    0x53 => value >= left or @moved_cycle().floor_mod(left) == value
     else => true
   }
 }
 
-fn Model.cycles_to(self, time: u32) -> Int {
-  ahead = (time - @report.cycle).floor_mod(1 << 32)
-  if ahead < 1 << 31 { ahead } else { ahead - (1 << 32) }
+// The clock shows the low 32 bits of this.
+fn Model.moved_cycle(self) -> Int { @report.cycle + @report.offset }
+
+fn Model.cycles_to(self, time: u32) -> Int { signed((time - @moved_cycle()).floor_mod(1 << 32)) }
+
+fn signed(word: Int) -> Int {
+  if word < 1 << 31 { word } else { word - (1 << 32) }
 }
 
 fn Model.earliest_arrived(self, channel: u32) -> Int? {
@@ -162,6 +167,7 @@ fn Model.execute(edit self, fields: Fields) fails Fault {
   if opcode is 0x20..=0x23 and Int(value) + width > 65_536 { fail :bad_address }
   if opcode is 0x40..=0x42 and value > 255 { fail :bad_channel }
   if opcode == 0x53 and value >= left { fail :bad_slot }
+  if opcode == 0x54 and (@report.offset + signed(value)).abs() >= 1 << 31 { fail :bad_adjustment }
   if opcode is 0x62 | 0x63 and @timers.is_empty() { fail :no_budget }
   if opcode is 0x60 | 0x61 and @timers.size + 1 > 256 { fail :too_deep }
 
@@ -193,10 +199,11 @@ fn Model.execute(edit self, fields: Fields) fails Fault {
     0x40 => @report.outputs.push(Output { at: cycle, channel: u8(value), value: left })
     0x41 => answer = Int(@unread.remove(@earliest_arrived(value) else panic("none")).value)
     0x42 => answer = Int(@earliest_arrived(value) is not none)
-    0x50 => answer = cycle
+    0x50 => answer = @moved_cycle()
     0x51 | 0x53 => {}
     0x52 => if @cycles_to(value) < 0 { next = destination }
-    0x60 => @start_timer(if value < 1 << 31 { value } else { Int(value) - (1 << 32) }, destination)
+    0x54 => @report.offset += signed(value)
+    0x60 => @start_timer(signed(value), destination)
     0x61 => @start_timer(@cycles_to(value), destination)
     0x62 => @end_innermost(:met)
     0x63 => answer = @time_left(@timers.size - 1)

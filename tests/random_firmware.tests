@@ -8,15 +8,16 @@ const length = 400
 // Some of these put a wrap, half a lap or the last possible cycle inside the run.
 const starts: List<Int> = [0, lap / 2 - 90, lap - 5, lap - 90, 7 * lap - 200, (1 << 62) - length]
 
-// D is a register to write, R one to read, N a small number, X any number, V any value, T a time
-// near the run, C a channel, A an address in memory and L a label. A line is repeated to make it
-// likelier.
+// D is a register to write, R one to read, N a small number, X any number, H one near half a
+// lap, V any value, T a time near the run, C a channel, A an address in memory and L a label. A
+// line is repeated to make it likelier.
 const templates = """
   set D, V|add D, R, V|sub D, R, V|mul D, R, V|div D, R, V|rem D, R, V|and D, R, V|or D, R, V
   xor D, R, V|shl D, R, N|shr D, R, N|load D, A|loadb D, A|store R, A|storeb R, A
   jump L|call L|goto r15|beq R, V, L|bne R, V, L|blt R, V, L|bge R, V, L|halt
   send R, C|send R, C|send R, C|recv D, C|recv D, C|poll D, C|poll D, C
   time D|time D|sleep N|sleep N|until T, L|until T, L|until R + N, L|slot r5, N|slot r5, N
+  slot R, N + 9|adjust N|adjust -N - N|adjust V|adjust H
   budget N, L|budget N, L|budget N, L|budget N, L|budget N + N + N, L|budget N + N + N, L
   budget R + N, L|budget R - N, L|budget R + X, L
   deadline T, L|deadline T, L|deadline R + N, L|end|end|end|slack D
@@ -37,6 +38,7 @@ fn fill_in(edit rng: Rng, template: Str, start: Int, first: Int, size: Int) -> T
       'R' => "r{rng.below(6)}"
       'N' => "{rng.below(36)}"
       'X' => "{rng.below(lap)}"
+      'H' => "{lap / 2 - 3 + rng.below(7)}"
       'V' => fill_in(edit rng, pick(edit rng, "N|R|R + N|R - N|-N|X"), start, first, size)
       'T' => "{(start + rng.below(length) + if rng.below(9) == 0 { lap / 2 } else { 0 }) % lap}"
       'C' => if rng.below(40) == 0 { "256" } else { "{rng.below(2)}" }
