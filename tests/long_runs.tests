@@ -1,4 +1,5 @@
-// Random firmware whose waits, budgets and inputs are laps apart, compared with the model.
+// Random firmware whose waits, budgets and inputs are laps apart, and whose clock moves by up to
+// half a lap, compared with the model.
 
 import punctual { Budget, Input, LateInput, Output, Processor, Report }
 import random { Rng }
@@ -29,17 +30,19 @@ fn cycle_around(edit rng: Rng, cycle: Int) -> Int {
   (if rng.below(5) == 0 { cycle - distance } else { cycle + distance }).clamp(0, last_cycle)
 }
 
-// A few instructions, which never fault. The next piece has the label `next`.
+// A few instructions, which only fault if a move goes too far. The next piece has the label `next`.
 fn piece(edit rng: Rng, next: Str, depth: Int) -> Text {
   span = length(edit rng)
   channel = pick(edit rng, channels)
-  match rng.below(if depth < 4 { 14 } else { 7 }) {
+  match rng.below(if depth < 4 { 16 } else { 8 }) {
     0 => "sleep {span}"
     1 => "until {span}, {next} | send r0, 1"
     2 => "time r1 | until r1 + {span}, {next} | send r1, 2"
     3 => "set r2, {max(span, 1)} | slot r2, {rng.below(max(span, 1))}"
     4 => "poll r3, {channel} | send r3, 3"
     5 | 6 => "recv r4, {channel} | send r4, {channel}"
+    // The last move is undone first, or most runs would soon go too far.
+    7 => "sub r6, r0, r6 | adjust r6 | set r6, {span} | adjust r6"
     else => {
       // Half of the spans would be negative as a budget's length, so most are brought into range.
       opening = match rng.below(6) {
@@ -118,17 +121,19 @@ test "so does one in pieces, whose inputs come in batches and whose late ones ar
 }
 
 // The tests above would show little if their firmware never got far.
-test "long runs last for laps, read inputs, and end long budgets in every way" {
+test "long runs last for laps, read inputs, move clocks, and end long budgets in every way" {
   var rng = random.new(1), seen = Map<Text, Int>()
   for _ in 0..200 {
     Trial { start, until, expected, .. } = new_trial(edit rng)
     if until - start > 2 * lap { seen.increment("laps") }
     if expected.outputs.any(output => output.channel >= 128) { seen.increment("inputs") }
+    if expected.offset > lap / 8 { seen.increment("far ahead") }
+    if expected.offset < -lap / 8 { seen.increment("far behind") }
     for budget in expected.budgets {
       if budget.deadline - budget.opened > lap / 4 { seen.increment(budget.outcome.name) }
       if budget.wanted < budget.opened { seen.increment("already over") }
     }
   }
 
-  expect seen.size == 6 and seen.all((_, count) => count >= 20)
+  expect seen.size == 8 and seen.all((_, count) => count >= 20)
 }
