@@ -19,7 +19,7 @@ fn pick<T: Copy>(edit rng: Rng, choices: [T]) -> T { choices[rng.below(choices.s
 // A few instructions, whose waits are in units of `scale` cycles. The next have the label `next`.
 fn fragment(edit rng: Rng, frame: Int, scale: Int, next: Str) -> Text {
   span = scale * rng.below(30) + rng.below(2)
-  match rng.below(16) {
+  match rng.below(18) {
     0 | 1 | 2 => "time r1 | send r1, {channel}"
     3 => "set r2, {frame} | slot r2, {rng.below(frame)} | send r3, {channel}"
     4 | 5 => "sleep {span}"
@@ -31,6 +31,8 @@ fn fragment(edit rng: Rng, frame: Int, scale: Int, next: Str) -> Text {
     12 => "recv r3, 0 | send r3, {channel}"
     13 => "div r4, r3, 3"
     14 => "budget {span}, {next} | sleep {scale * rng.below(30)} | end"
+    15 => "adjust {span - scale * rng.below(30)}"
+    16 => "recv r3, {channel} | time r4 | sub r4, r3, r4 | adjust r4 + {rng.below(30)}"
     else => "add r5, r5, 1 | blt r5, {rng.below(40)}, {next} | {pick(edit rng, ["halt", "end"])}"
   }
 }
@@ -163,7 +165,10 @@ test "random networks reach every fate of a message, in short runs and long ones
     if report.totals.any(it => it.silent_slots > 0) { seen.increment("silent") }
     if report.machines.any(it => it.outputs.any(out => out.channel == 1)) { seen.increment("read") }
     if report.machines.any(it => it.state is not :running) { seen.increment("stopped") }
+    if report.machines.any(it => it.offset != 0 and not it.outputs.is_empty()) {
+      seen.increment("moved")
+    }
   }
 
-  expect seen.size == 7 and seen.all((_, count) => count >= 10)
+  expect seen.size == 8 and seen.all((_, count) => count >= 10)
 }
