@@ -202,9 +202,12 @@ For every program and input, and for each call of `run` or `run_until`:
   allow.
 - **Nothing after a wait runs early.** A run is an unbroken series of instructions, each of which starts
   where and when the last one left off. A `sleep`, `until` or `slot` that isn't trapped ends on exactly
-  the cycle that the table gives, wherever the clock wraps, and `until` only skips its late label when
-  the clock shows its time. The report's outputs are just what the `send`s sent, with their cycles, and
-  its registers and count of instructions are as the last instruction left them.
+  the cycle that the table gives, wherever the clock wraps or has been moved, and `until` only skips its
+  late label when the clock shows its time. The report's outputs are just what the `send`s sent, with their
+  true cycles, and its registers and count of instructions are as the last instruction left them.
+- **Only `adjust` moves the clock,** as it finishes, and by just its value. The report's offset is the sum of
+  those moves, and `time` and `deadline` go by it. A move faults with `bad_adjustment` exactly when it would
+  go too far. One that faults or is trapped moves nothing, and none changes an open budget or an input.
 - **The outermost handler runs.** A trap closes exactly the budgets that have run out. It reports the
   outermost as `missed` and each inner one as `discarded`, and the next instruction is the handler that
   the missed one named.
@@ -267,8 +270,9 @@ have the terms that those are proved in.
   are waiting.
 - That no piece of a long run asks for more memory than its own events need.
 - That each machine on a network does just what it would do alone, and that neither the pieces nor the
-  order of the machines changes anything. Random networks are run in each of those ways, for 600 cycles and
-  for over a lap. The short runs are also compared with a separate model that counts every cycle.
+  order of the machines changes anything. That includes that each reports its own offset, whatever the others
+  do to their clocks. Random networks are run in each of those ways, for 600 cycles and for over a lap. The
+  short runs are also compared with a separate model that counts every cycle.
 - That a network skips idle stretches.
 - The assembler, including the lengths that it refuses, apart from not crashing.
 

@@ -73,11 +73,13 @@ pub fn run(program: [u8], inputs: [Input], until: Cycle, start: Cycle = 0) -> Re
   claim if succeeds and instructions.decode(program) returns code {
     any history: Trace {
       history.start.now == start
+        and history.start.offset == 0
         and history.start.pc == 0
         and history.start.executed == 0
         and history.is_run_of(code)
         and result.outputs == history.sent()
         and result.budgets == history.closed()
+        and result.offset == history.end().offset
         and result.address == history.end().pc
         and result.executed == history.end().executed
         and result.registers == history.end().registers

@@ -29,7 +29,14 @@ pub data Datapath {
 }
 
 pub spec fn Datapath.position(self) -> Position {
-  Position { now: @now, pc: @pc, executed: @executed, registers: @registers, memory: @memory }
+  Position {
+    now: @now,
+    offset: @offset,
+    pc: @pc,
+    executed: @executed,
+    registers: @registers,
+    memory: @memory,
+  }
 }
 
 // The trace has come as far as the datapath. An instruction that faults takes time, but isn't in
@@ -37,6 +44,7 @@ pub spec fn Datapath.position(self) -> Position {
 pub spec fn Datapath.is_traced(self, trace: Trace, has_faulted: Bool) -> Bool {
   end = trace.end()
   end.pc == @pc
+    and end.offset == @offset
     and end.executed == @executed
     and end.registers == @registers
     and identical(end.memory, @memory)

@@ -8,7 +8,7 @@ import ./datapath { Datapath, Fault, only_computes }
 import ./inbox { Inbox, Input, has_added, what_was_added }
 import ./instructions { BadProgram, Instruction, max_instructions, register_count }
 import ./nesting { are_distinct, is_well_nested, never_extends, outermost_is_missed }
-import ./trace { Step, Trace }
+import ./trace { Step, Trace, signed }
 
 pub data Output { at: Cycle, channel: u8, value: u32 }
 
@@ -78,6 +78,8 @@ pub type Processor {
   claim is_well_nested(@ended, @budgets.stack) and @were_opened_before(@core.now + 1)
   claim @code.size <= max_instructions and @core.executed <= @core.now
   claim @is_running_or_has_reason()
+  // Nothing but its own firmware moves its clock.
+  claim @core.offset == 0 or any instruction in @code { instruction.op is :adjust }
 
 // Loads a program, whose first instruction will start on the cycle `start`.
 pub fn Processor.new(program: [u8], inputs: [Input], start: Cycle = 0) -> Processor
@@ -85,6 +87,7 @@ pub fn Processor.new(program: [u8], inputs: [Input], start: Cycle = 0) -> Proces
   claim if succeeds {
     has_added(Inbox.new(), result.inbox, inputs)
       and result.core.now == start
+      and result.core.offset == 0
       and result.core.pc == 0
       and result.core.executed == 0
       and result.simulated is none
@@ -147,9 +150,10 @@ pub fn Processor.run_until(edit self, last: Cycle) -> Report {
   // inputs that are gone are the ones that they received.
   claim is_explained(old self, self, @trace, result.outputs, result.budgets)
   claim result.address == @core.pc and result.executed == @core.executed
-  claim result.registers == @core.registers
+  claim result.registers == @core.registers and result.offset == @core.offset
   claim @budgets.is_snapshot(result.open_budgets, result.cycle, @core.pc)
   claim has_advanced(old self, self, result.outputs, last)
+  claim if last < (old self).next_event() { result.outputs == old @outputs }
 
   // Nothing that's kept for the next call can keep growing, whatever the firmware does.
   claim @outputs.is_empty() and @ended.is_empty() and @budgets.stack.size <= 256

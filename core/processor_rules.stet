@@ -30,6 +30,7 @@ spec fn has_trapped(before: Processor, after: Processor, deadline: Int) -> Bool 
     and before.budgets.is_expiry(kept, after.ended[before.ended.size..], deadline, before.core.pc)
     and after.core.now == deadline
     and after.core.pc == before.budgets.stack[kept].handler
+    and after.core.offset == before.core.offset
     and after.core.registers == before.core.registers
     and identical(after.core.memory, before.core.memory)
     and identical(after.inbox, before.inbox)
@@ -71,6 +72,7 @@ spec fn is_one_step(before: Processor, after: Processor) -> Bool {
   step = step_between(before, after)
     else return after.state is :faulted(_)
       and after.core.now >= before.core.now
+      and after.core.offset == before.core.offset
       and after.core.pc == before.core.pc
       and after.core.executed == before.core.executed
       and after.core.registers == before.core.registers
@@ -143,6 +145,7 @@ spec fn Processor.state_after(self, instruction: Instruction) -> State {
     :halt => :halted
     :send | :recv | :poll if value > 255 => :faulted(:bad_channel)
     :slot if value >= @core.left(instruction) => :faulted(:bad_slot)
+    :adjust if (@core.offset + signed(value)).abs() >= 1 << 31 => :faulted(:bad_adjustment)
     :end | :slack if @budgets.stack.is_empty() => :faulted(:no_budget)
     :budget | :deadline if @budgets.stack.size >= 256 => :faulted(:too_deep)
     else => :running
@@ -164,7 +167,8 @@ spec fn has_opened(instruction: Instruction, before: Processor, after: Processor
   if instruction.op is not :budget | :deadline { return after.budgets.stack.size <= depth }
   value = Int(before.core.value(instruction))
   now = after.core.now
-  ahead = if instruction.op is :budget { value } else { (value - now).floor_mod(clock.lap) }
+  moved = now + before.core.offset
+  ahead = if instruction.op is :budget { value } else { (value - moved).floor_mod(clock.lap) }
   asked = now + if ahead < clock.lap / 2 { ahead } else { 0 }
   after.budgets.stack.size == depth + 1
     and after.budgets.stack[depth].address == before.core.pc

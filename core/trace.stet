@@ -2,7 +2,7 @@
 // whole run. Only proofs see it, and it takes no time or memory.
 
 import ./budgets { Budget, Opening }
-import ./clock { Cycle }
+import ./clock { Cycle, Offset }
 import ./datapath { memory_size }
 import ./inbox { Inbox, Input, has_added }
 import ./instructions { Instruction, register_count }
@@ -11,6 +11,7 @@ import ./processor { Output }
 // Where the processor is between two instructions.
 pub data Position {
   now: Cycle,
+  offset: Offset,
   pc: Size,
   executed: Int,
   registers: [u32; register_count],
@@ -88,6 +89,7 @@ pub spec fn Step.is_right(self, code: [Instruction]) -> Bool {
     } else {
       @has_waited() and @to.pc == @next_address()
     }
+    and @to.offset == @from.offset + @move()
     and @has_kept_data()
     and @has_sent()
     and @has_closed(code)
@@ -99,20 +101,35 @@ spec fn Step.value(self) -> Int {
   (Int(@from.registers[@instruction.right]) + @instruction.constant) % clock.lap
 }
 
+// The clock shows the low 32 bits of this on a cycle, and frames are counted from where it's 0.
+spec fn Step.moved(self, cycle: Int) -> Int { cycle + @from.offset }
+
+// Only an `adjust` that finishes moves the clock.
+spec fn Step.move(self) -> Int {
+  if @is_trapped or @instruction.op is not :adjust { return 0 }
+  signed(@value())
+}
+
+// A word of 2^31 or more counts as negative.
+pub spec fn signed(word: Int) -> Int {
+  if word < clock.lap / 2 { word } else { word - clock.lap }
+}
+
 // When an instruction finishes, and what firmware can count on then.
 pub spec fn Step.has_waited(self) -> Bool {
   value = @value()
   period = @left()
   ready = @from.now + @instruction.op.cost
   now = @to.now
-  ahead = (value - ready).floor_mod(clock.lap)
+  shown = @moved(now).floor_mod(clock.lap)
+  ahead = (value - @moved(ready)).floor_mod(clock.lap)
   match @instruction.op {
     :sleep => now == ready + value
     :until if ahead < clock.lap / 2 =>
-      now == ready + ahead and now % clock.lap == value and @to.pc == @from.pc + 1
+      now == ready + ahead and shown == value and @to.pc == @from.pc + 1
     :until => now == ready and @to.pc == @instruction.target
-    :time => now == ready and @to.registers[@instruction.result] == now % clock.lap
-    :slot => period > 0 and now % period == value and ready <= now < ready + period
+    :time => now == ready and @to.registers[@instruction.result] == shown
+    :slot => period > 0 and @moved(now).floor_mod(period) == value and ready <= now < ready + period
     :recv => value < 256
       and @input is some(input)
       and now == max(ready, input.at)
@@ -131,7 +148,7 @@ spec fn Step.next_address(self) -> Int {
     :bne => @left() != @value()
     :blt => @left() < @value()
     :bge => @left() >= @value()
-    :until => @to.now % clock.lap != @value()
+    :until => @moved(@to.now).floor_mod(clock.lap) != @value()
     else => false
   }
 
@@ -142,11 +159,11 @@ spec fn Step.next_address(self) -> Int {
 pub spec fn Step.is_due_by(self, cycle: Int) -> Bool {
   value = @value()
   ready = @from.now + @instruction.op.cost
-  ahead = (value - ready).floor_mod(clock.lap)
+  ahead = (value - @moved(ready)).floor_mod(clock.lap)
   ready <= cycle and match @instruction.op {
     :sleep => ready + value <= cycle
     :until if ahead < clock.lap / 2 => ready + ahead <= cycle
-    :slot if value < @left() => ready + (value - ready).floor_mod(@left()) <= cycle
+    :slot if value < @left() => ready + (value - @moved(ready)).floor_mod(@left()) <= cycle
     :recv if value < 256 => @input is some(input) and input.at <= cycle
     else => true
   }
@@ -201,11 +218,10 @@ pub spec fn Step.opening(self) -> Opening? {
   ahead = if @instruction.op is :budget {
     @value()
   } else {
-    (@value() - @to.now).floor_mod(clock.lap)
+    (@value() - @moved(@to.now)).floor_mod(clock.lap)
   }
 
-  length = if ahead < clock.lap / 2 { ahead } else { ahead - clock.lap }
-  Opening { address: @from.pc, opened: @to.now, wanted: @to.now + length }
+  Opening { address: @from.pc, opened: @to.now, wanted: @to.now + signed(ahead) }
 }
 
 // The input that the step took from this channel, if it took one.
