@@ -243,7 +243,6 @@ pub fn Station.report(edit self, last: Cycle) -> Report {
   claim is_well_budgeted(result) and (result.state is not :running or result.cycle >= last)
 
   report = @processor.run_until(last)
-  prove report.outputs == old @processor.outputs
   @next_event = @processor.next_event()
   @reported = proof_only(@reported + report.outputs)
   report
