@@ -170,6 +170,10 @@ cycles from 0 to 2^62, but firmware's clock shows only the low 32 bits.
 | `jump label`, `call label`, `goto v` | 2 | Jumps. `call` leaves the next address in r15, so `goto r15` returns. |
 | `halt` | 1 | Stops. |
 
+**A 32-bit clock can only judge a time that's within 2^31 cycles,** which is 21 s at 100 MHz. A time that's
+further ahead looks as if it has passed, and one that passed longer ago looks as if it's still to come. For
+that one, `until` waits until the clock shows it again, and `deadline` opens a budget that can be met.
+
 **The offset** is the sum of a machine's moves, and starts at 0. On cycle t its clock shows the low 32 bits
 of t + offset, and `time`, `until`, `deadline` and `slot` go by that. The lengths of `sleep` and `budget` are
 plain counts of cycles, and a budget that's already open keeps its cycle, even if `deadline` opened it. The
@@ -195,7 +199,7 @@ be joined by `+` and `-`. A length with no register in it is refused unless it's
 
 ## What's proved
 
-For every program and input, and for each call of `run` or `run_until`:
+For a processor on its own, with any program and inputs, and for each call of `run` or `run_until`:
 
 - **An inner budget never extends a deadline.** No budget in a report has a deadline later than one
   around it. Opening it changes none of those, and it gets just the time that it asked for and that they
@@ -213,8 +217,8 @@ For every program and input, and for each call of `run` or `run_until`:
   the missed one named.
 - **Each budget is reported once,** as ended or as still open. Only an `end` or a trap closes one. A met
   budget's slack is the time that it had left, which is never negative, and an expired one's is 0.
-- **A budget that's already over is never met.** If its length is 0 or negative, or its `deadline` has
-  passed, no instruction finishes inside it, so nothing in it is sent.
+- **A budget that's already over is never met.** If its length is 0 or negative, or its `deadline` passed
+  no more than 2^31 cycles ago, no instruction finishes inside it, so nothing in it is sent.
 - **No more than 256 budgets are ever open.** A `budget` or `deadline` faults with `too_deep` exactly when
   it finishes with 256 open, and then opens nothing.
 - **Firmware can't pile anything up between calls.** After `run_until`, a processor holds no outputs or
@@ -233,27 +237,30 @@ For every program and input, and for each call of `run` or `run_until`:
   input can crash the package. That leaves out the memory for one call's report, which holds every event,
   so keep your pieces to a size that fits.
 
-The proofs start from the decoded instructions and the costs in
-[core/instructions.stet](core/instructions.stet), and take what arithmetic and loads leave in the
-registers as given. [core/trace.stet](core/trace.stet) has the rules that each step of a run is proved
-to keep, and [core/nesting.stet](core/nesting.stet) has those for a report's budgets.
+The proofs assume that programs are decoded rightly, that the costs in
+[core/instructions.stet](core/instructions.stet) are right, and that arithmetic, loads and stores give the
+right values. [core/trace.stet](core/trace.stet) has the rules that each step of a run is proved to keep,
+and [core/nesting.stet](core/nesting.stet) has those for a report's budgets.
 
-A network's machines are the same processors, and each stretch that one runs keeps those rules. For every
-network, and any pieces:
+A network's machines are the same processors, so those rules hold as they run. But it's only tested that each
+one is loaded with the program, inputs and starting cycle that you gave, and that its budgets, state, offset
+and registers are passed on to you unchanged. These are proved for every network, in pieces of any size:
 
 - **Every message is reported once,** in the piece in which it leaves the air, by stamp and then in the
   machines' order. The messages are just the radio sends among the machines' outputs.
 - **What's said of it is true.** It's marked as collided exactly when another send, earlier or later, is
   less than an airtime from it, and as in slot exactly when it lies within one of its sender's slots.
 - **Nobody hears a message early, or twice, or if it collided.** Each input on the radio channel is another
-  machine's message, and arrives as that leaves the air. Every other listener that's still running at the
-  end of the cycle before gets it, unless it held 16 then, and just those are listed as losing it.
+  machine's message, and arrives as that leaves the air. Every listener but the sender gets a message that
+  didn't collide, unless it had stopped or held 16 unread ones by the end of the cycle before. Those that
+  were running but full are listed as losing it, and no others are.
 - **The totals are exact.** They count the messages in all the reports so far, and the silent slots.
 - **A refusal is exact.** A setup or a batch is refused just when the rules above say, and names the
   machines at fault. A setup's reason is true of it, and a refused batch adds nothing. Which reason a batch
   gets, why a program is bad, and the wording are only tested.
-- **The radio can't pile anything up between calls.** A network holds no outputs, no message that has left
-  the air, and at most 16 unread ones for each listener. What that comes to in bytes is only tested.
+- **The radio can't pile anything up between calls.** A network keeps no outputs. The only messages that
+  it keeps are those still on the air, and up to 16 unread ones for each listener. What that comes to in
+  bytes is only tested.
 - **Every run ends, and none crashes,** with the same exception for memory.
 
 [core/network_rules.stet](core/network_rules.stet) and [core/lockstep_rules.stet](core/lockstep_rules.stet)
