@@ -3,7 +3,7 @@
 set -e
 folder=$(mktemp -d)
 trap 'rm -r "$folder"' EXIT
-for name in main network; do
+for name in main network limit; do
   stet build "bench/$name.stet" -o "$folder/$name"
   "$folder/$name"
 done
