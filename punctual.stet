@@ -58,6 +58,8 @@ pub fn run(program: [u8], inputs: [Input], until: Cycle, start: Cycle = 0) -> Re
       and nesting.are_distinct(result.all_budgets())
   }
 
+  // No firmware can make a report larger than this.
+  claim if succeeds { result.outputs.size + result.budgets.size <= 16_777_216 }
   claim if succeeds { result.open_budgets.size <= 256 }
 
   // A budget whose time had passed when it opened is never reported as met.
