@@ -29,9 +29,12 @@
     memory keep growing from piece to piece.
 13. Moving a machine's clock never moves another machine's clock, an input's arrival or the network's slots.
 14. Firmware that doesn't use `adjust` keeps its bytes, its answers and its speed.
+15. No firmware can make a one-call run hold more than 16,777,216 outputs and ended budgets, and one that
+    isn't refused reports just what a processor would in one piece.
 
 ## Other rules
 - A run has no limit on instructions. Its last cycle bounds it.
+- Budgets that are still open don't count toward a report's limit, and nor does a `send` or an `end` that faults.
 - Work that ends on the deadline's own cycle is on time, with a slack of 0.
 - Entering a handler costs nothing.
 - Inputs may be given in any order. Those on one channel for the same cycle are read in the order

@@ -41,7 +41,7 @@ missed, with slack 0
 | Call | What it does |
 |-|-|
 | `assemble(source)` | Returns a program's bytes, or fails with the line of the first mistake that it finds. |
-| `run(program, inputs, until, start = 0)` | Simulates up to and including the cycle `until`, and returns a `Report`. It fails if the bytes aren't a program. Set `start` just below 2^32 to try a wrap. |
+| `run(program, inputs, until, start = 0)` | Simulates up to and including the cycle `until`, and returns a `Report`. Set `start` just below 2^32 to try a wrap. |
 | `Processor.new(program, inputs, start = 0)` | Loads a program to run in pieces, as for a long run or for inputs that answer its outputs. |
 | `processor.run_until(cycle)` | Carries on, and reports what has happened since the last call. |
 | `processor.add_inputs(inputs)` | Adds inputs. It fails if one is for a cycle that's been simulated. |
@@ -49,9 +49,22 @@ missed, with slack 0
 A `Report` has the `outputs`, the `budgets` that ended (`met`, `missed` or `discarded`), the
 `open_budgets`, the `state` (`running`, `halted` or `faulted`), the `registers` and the clock's `offset`.
 
-Run a long stretch in pieces. A report holds every event, and only waits are skipped, so firmware that
-spins in a loop is run an instruction at a time, all the way to `until`. Firmware can't make a processor
-grow from one piece to the next. Only the inputs that you add can, since each is kept until it's read.
+`run` fails with the first of these that applies. To tell them apart, write `catch punctual.TooLarge(e) { … }`
+or the like.
+
+| Refusal | When |
+|-|-|
+| `BadProgram` | The bytes aren't a program. |
+| `TooLarge` | The report would hold more than 16,777,216 outputs and ended budgets, counted together. The run stops as it comes to the first one too many, by when it has taken up to 1.1 GB. |
+
+An `until` of `1 << 62` means "until it stops", and is **only for firmware that stops.** Only waits are
+skipped, so firmware that spins in a loop is run an instruction at a time, all the way to `until`. If it
+sends nothing and ends no budget, it's never refused, and that would take centuries.
+
+Run a long stretch in pieces, and keep them to a size that fits, since a piece is never refused. Its report
+holds every event, so **a piece can take 64 bytes for each cycle,** or 0.64 GB for 10 million cycles, and may
+reserve twice that. A network's can take about as much for each machine. Firmware can't make a processor grow
+from one piece to the next. Only the inputs that you add can, since each is kept until it's read.
 
 [demo/](demo/main.stet) has two machines and a base station that share a radio while their clocks wrap,
 and is a good place to start. To see it, run `stet build demo/main.stet -o tmp/demo && tmp/demo`.
@@ -231,11 +244,14 @@ For a processor on its own, with any program and inputs, and for each call of `r
   of time, with ties in the order given. A `recv` never ends before its input arrives, and `poll` gives 1
   exactly when an unread one has arrived. `add_inputs` refuses a batch exactly when it has an input for a
   cycle that's been simulated, and then changes nothing.
-- **A run isn't cut short.** Unless the firmware halts or faults, it does all that's due by its last
-  cycle. It only halts at a `halt`, only faults for a reason listed above, and then stays stopped.
+- **A run isn't cut short.** Unless it's refused, or the firmware halts or faults, it does all that's due by
+  its last cycle. It only halts at a `halt`, only faults for a reason listed above, and then stays stopped.
+- **`run` never holds more than 16,777,216 outputs and ended budgets,** even on its way to a refusal. It's
+  only refused as too large when an instruction or a trap that's due by its last cycle would pass that
+  number. What that comes to in bytes was only measured.
 - **Every run ends,** though a distant `until` can make it take very long. No firmware, assembly or
-  input can crash the package. That leaves out the memory for one call's report, which holds every event,
-  so keep your pieces to a size that fits.
+  input can crash the package. That leaves out the memory for a report, which has no limit in a piece, so
+  keep your pieces to a size that fits.
 
 The proofs assume that programs are decoded rightly, that the costs in
 [core/instructions.stet](core/instructions.stet) are right, and that arithmetic, loads and stores give the
@@ -273,8 +289,8 @@ have the terms that those are proved in.
 - That skipping a wait changes nothing in a report. Random firmware is compared with a separate model
   that counts every cycle, for 400 cycles. For runs whose waits, budgets and inputs are laps apart, that
   model leaps over idle cycles, and its leaps are tested against its counting on the short runs.
-- That a run in pieces gives the same results as a run in one go, and stays quick however many inputs
-  are waiting.
+- That a processor, in one piece or many, gives the same results as a `run` that isn't refused, and stays
+  quick however many inputs are waiting.
 - That no piece of a long run asks for more memory than its own events need.
 - That each machine on a network does just what it would do alone, and that neither the pieces nor the
   order of the machines changes anything. That includes that each reports its own offset, whatever the others
@@ -284,7 +300,7 @@ have the terms that those are proved in.
 - The assembler, including the lengths that it refuses, apart from not crashing.
 
 One thing is checked as your program runs: it panics if it gives a cycle that's negative or above 2^62.
-Use `1 << 62` for "until it stops", and test a number from outside with `punctual.Cycle.of(n)`.
+Test a number from outside with `punctual.Cycle.of(n)`.
 
 ## Speed
 
@@ -297,6 +313,8 @@ Use `1 << 62` for "until it stops", and test a number from outside with `punctua
 | 10 million inputs, out of order | 30 million | 1.5 s |
 | A million replies, each added ahead of a timetable of a million inputs | 6 million | 0.2 s |
 | 10 million budgets that expire 256 at a time, in one report | 21 million | 0.3 s, in 0.6 GB |
+
+In [bench/limit.stet](bench/limit.stet), each run that's too large was refused in under a second.
 
 [bench/network.stet](bench/network.stet) gave these.
 

@@ -33,6 +33,7 @@ pub type Output = processor.Output
 pub type Processor = processor.Processor
 pub type Report = processor.Report
 pub type State = processor.State
+pub type TooLarge = processor.TooLarge
 
 // Several machines on one shared radio.
 pub type BadInputs = network.BadInputs
@@ -45,13 +46,16 @@ pub type Radio = setup.Radio
 pub type Slot = setup.Slot
 pub type Totals = tally.Totals
 
+// The most outputs and ended budgets that `run` reports, counted together. They take up to 1 GiB.
+const max_events = 1 << 24
+
 // Turns assembly into a program's bytes.
 pub fn assemble(source: Str) -> List<u8> fails BadAssembly { assembler.assemble(source) }
 
 // Runs a program from the cycle `start` until it stops, or up to and including the cycle `until`.
-// The inputs can be in any order.
+// The inputs can be in any order. If the report would be too large, use a Processor instead.
 pub fn run(program: [u8], inputs: [Input], until: Cycle, start: Cycle = 0) -> Report
-    fails BadProgram {
+    fails BadProgram | TooLarge {
   claim if succeeds {
     nesting.never_extends(result.all_budgets())
       and nesting.outermost_is_missed(result.all_budgets())
@@ -67,9 +71,15 @@ pub fn run(program: [u8], inputs: [Input], until: Cycle, start: Cycle = 0) -> Re
     every budget in result.budgets { budget.outcome is not :met or budget.opened < budget.wanted }
   }
 
-  // It runs every program that can be decoded, for as long as it was asked to.
-  claim succeeds == (instructions.decode(program) succeeds)
+  // A program is only bad if it can't be decoded, and a run lasts as long as it was asked to.
+  claim (fails BadProgram) == (instructions.decode(program) fails)
   claim if succeeds and result.state is :running { result.cycle == max(until, start) }
+
+  // It's only too large if a processor that was loaded in the same way would pass the limit.
+  claim if fails TooLarge(refusal) and Processor.new(program, inputs, start) returns loaded {
+    refusal.limit == 16_777_216
+      and any stopped: Processor { processor.is_at_limit(loaded, stopped, 16_777_216, until) }
+  }
 
   // The report comes from an unbroken series of steps, each of which kept the rules in trace.stet.
   claim if succeeds and instructions.decode(program) returns code {
@@ -90,5 +100,5 @@ pub fn run(program: [u8], inputs: [Input], until: Cycle, start: Cycle = 0) -> Re
   }
 
   var machine = Processor.new(program, inputs, start)
-  machine.run_until(until)
+  processor.run_within(edit machine, until, max_events)
 }

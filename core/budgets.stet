@@ -31,7 +31,7 @@ pub data Budget {
 pub data OpenBudget { address: Size, handler: u16, opened: Cycle, wanted: Int, deadline: Upcoming }
 
 // This many budgets can be open at once.
-const max_open = 256
+pub const max_open = 256
 
 // The outermost budget is first.
 pub type Budgets { pub readonly stack: List<OpenBudget> = [] }

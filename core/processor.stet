@@ -2,6 +2,7 @@
 
 part processor_rules
 
+import hint
 import ./budgets { Budget, Budgets, Opening }
 import ./clock { Cycle, Offset, Upcoming }
 import ./datapath { Datapath, Fault, only_computes }
@@ -51,6 +52,19 @@ LateInput is Shown {
     "an input for cycle {@input.at} is too late, since cycle {@simulated} has been simulated"
   }
 }
+
+// A run whose report would hold more than `limit` outputs and ended budgets, counted together.
+pub data TooLarge { limit: Size }
+
+TooLarge is Shown {
+  fn text(self) -> Text {
+    "the report would hold more than {@limit.with_commas()} outputs and ended budgets, "
+      + "so run it in pieces"
+  }
+}
+
+// No list is this long, so it doesn't limit a report.
+const no_limit = Size.largest()
 
 // This is when a wait for an input ends, if there's none to come.
 internal const no_end = Int.max_value()
@@ -163,6 +177,42 @@ pub fn Processor.run_until(edit self, last: Cycle) -> Report {
   }
 
   @advance(last)
+  @take_report()
+}
+
+// Does what `run_until` does, unless the report would hold more than `limit` outputs and ended
+// budgets. Then it stops short of the instruction or trap that would pass the limit. It isn't a
+// method, since a Processor's methods are open to the package's users.
+pub fn run_within(edit processor: Processor, last: Cycle, limit: Size) -> Report fails TooLarge {
+  claim terminates
+
+  // It never holds more than the limit, even on its way to a refusal.
+  claim processor.held() <= max(limit, (old processor).held())
+  claim if succeeds {
+    result.outputs.size + result.budgets.size <= max(limit, (old processor).held())
+  }
+
+  // It's only refused if one more step would take it past the limit.
+  claim if fails refusal {
+    refusal.limit == limit and is_at_limit(old processor, processor, limit, last)
+  }
+
+  // Otherwise it does all that's due, and reports just that.
+  claim if succeeds {
+    (result.state is not :running or processor.has_nothing_due(last))
+      and result.state == processor.state
+      and (every budget in result.budgets { is_honest(budget) })
+      and is_explained(old processor, processor, processor.trace, result.outputs, result.budgets)
+      and processor.budgets.is_snapshot(result.open_budgets, result.cycle, processor.core.pc)
+  }
+
+  processor.simulate(last, limit)
+  if processor.state is :running and processor.would_pass(limit, last) { fail TooLarge { limit } }
+  processor.simulated = max(last, processor.simulated else 0)
+  processor.take_report()
+}
+
+fn Processor.take_report(edit self) -> Report {
   cycle = if @state is :running { max(@simulated else 0, @core.now) } else { @core.now }
   Report {
     outputs: @outputs.take(),
@@ -182,7 +232,7 @@ internal fn Processor.advance(edit self, last: Cycle) {
   claim has_advanced(old self, self, @outputs, last)
   claim @simulated == max(last, old @simulated else 0)
 
-  @simulate(last)
+  @simulate(last, no_limit)
   @simulated = max(last, @simulated else 0)
 }
 
@@ -195,10 +245,12 @@ internal fn Processor.next_event(self) -> Int {
   min(@finish_cycle(instruction), @budgets.deadline() else no_end)
 }
 
-fn Processor.simulate(edit self, last: Cycle) {
+// Stops short of any step that would leave more than `limit` outputs and ended budgets to report.
+fn Processor.simulate(edit self, last: Cycle, limit: Size) {
   claim terminates
   claim old @core.now <= @core.now <= max(last, old @core.now)
-  claim if @state is :running { @has_nothing_due(last) }
+  claim if @state is :running { @has_nothing_due(last) or @is_about_to_pass(limit, last) }
+  claim @held() <= max(limit, (old self).held())
   claim if old @state is not :running { @state == old @state and @trace.steps.is_empty() }
   claim is_explained(old self, self, @trace, @outputs, @ended)
   claim has_kept_to_time(old self, self, @outputs, last)
@@ -206,6 +258,7 @@ fn Processor.simulate(edit self, last: Cycle) {
   @trace = proof_only(Trace { start: @core.position() })
   while @state is :running {
     invariant old @core.now <= @core.now <= max(last, old @core.now)
+    invariant @held() <= max(limit, (old self).held())
 
     // The trace accounts for all that has happened so far.
     invariant is_explained(old self, self, @trace, @outputs, @ended)
@@ -221,7 +274,7 @@ fn Processor.simulate(edit self, last: Cycle) {
     spec before = self
     prove is_explained(old self, self, @trace, @outputs, @ended)
     prove has_kept_to_time(old self, self, @outputs, last)
-    if not @step(last) { break }
+    if @would_pass(limit, last) or not @step(last) { break }
     proof step_is_explained(old self, before, self)
     proof step_keeps_to_time(old self, before, self, last)
     @trace = proof_only(extended_trace(before, self))
@@ -258,6 +311,7 @@ fn Processor.step(edit self, last: Cycle) -> Bool {
   claim if result { is_one_step(old self, self) } else { identical(self, old self) }
 
   claim if result { is_on_time(old self, self, last) }
+  claim @held() == (old self).held() + (old self).count_next_events(last)
 
   // It only stops for a reason that README.md gives.
   claim if @code.get(old @core.pc) is some(next) {
@@ -331,9 +385,39 @@ fn Processor.step(edit self, last: Cycle) -> Bool {
   true
 }
 
+// Returns how many outputs and ended budgets it has for the next report.
+fn Processor.held(self) -> Int { @outputs.size + @ended.size }
+
+// Whether the next step would leave more than `limit` outputs and ended budgets for the report.
+fn Processor.would_pass(self, limit: Size, last: Cycle) -> Bool {
+  claim result == (@held() + @count_next_events(last) > limit)
+
+  // No step adds more than a full stack of budgets, so there's seldom any need to look at it.
+  @held() > limit - budgets.max_open and @held() + @count_next_events(last) > limit
+}
+
+// Returns how many outputs and ended budgets the next step will add, if it comes by `last`.
+fn Processor.count_next_events(self, last: Cycle) -> Int {
+  hint.no_inline()  // It seldom runs, and would take registers from the loop in `simulate`.
+
+  instruction = @code.get(@core.pc) else return 0
+  finish = @finish_cycle(instruction)
+  if @budgets.deadline() is some(deadline) and finish > deadline and deadline <= last {
+    return @budgets.stack.count(budget => budget.deadline == deadline)
+  }
+
+  // An instruction that faults adds nothing.
+  match instruction.op {
+    :send if finish <= last and @core.value(instruction) < 256 => 1
+    :end if finish <= last and not @budgets.stack.is_empty() => 1
+    else => 0
+  }
+}
+
 // Returns the cycle on which an instruction that starts now will finish, including any wait. Time
-// jumps straight there, so a long wait is no more work than a short one.
-fn Processor.finish_cycle(self, instruction: Instruction) -> Int {
+// jumps straight there, so a long wait is no more work than a short one. As a call, it would add a
+// tenth to the work of each step.
+inline fn Processor.finish_cycle(self, instruction: Instruction) -> Int {
   claim every cycle: Upcoming { (result <= cycle) == @attempt(instruction).is_due_by(cycle) }
 
   ready = @core.now + instruction.op.cost

@@ -38,3 +38,32 @@ test "unread inputs are counted across batches, on one channel" {
   processor.advance(10)
   expect processor.inbox.count_unread(1) == 5
 }
+
+// Says how a run with a small limit ends, and how many outputs and ended budgets it has by then.
+fn limited_to(limit: Size, source: Str) -> Text {
+  var processor = load(source)
+  report = run_within(edit processor, 1 << 62, limit) catch _ {
+    return "refused on {processor.core.now} with {processor.held()}"
+  }
+
+  "{report.state} with {report.outputs.size + report.budgets.size}"
+}
+
+test limited_to {
+  0, "budget 1, 0 | halt"                          => "halted with 0"
+  2, "a: send r0, 1 | jump a"                      => "refused on 12 with 2"
+  2, "a: budget 0, a | halt"                       => "refused on 3 with 2"
+  2, "budget 9, 0 | send r0, 1 | end | halt"       => "halted with 2"
+  1, "budget 9, 0 | send r0, 1 | end | halt"       => "refused on 5 with 1"
+  1, "send r0, 1 | budget 9, 0 | halt"             => "halted with 1"
+  1, "send r0, 1 | recv r1, 0"                     => "running with 1"
+  1, "send r0, 1 | send r0, 256"                   => "faulted(bad_channel) with 1"
+  1, "send r0, 1 | end"                            => "faulted(no_budget) with 1"
+  1, "budget 99, 0 | budget 1, 3 | sleep 5 | halt" => "halted with 1"
+}
+
+test "a trap that ends 256 budgets at once is refused before it ends any, unless they all fit" {
+  source = "budget 765, done | deeper: budget 9999, 0 | jump deeper | done: halt"
+  expect limited_to(256, source) == "halted with 256"
+  expect limited_to(255, source) == "refused on 766 with 0"
+}

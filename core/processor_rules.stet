@@ -44,6 +44,18 @@ spec fn Processor.has_nothing_due(self, last: Int) -> Bool {
     and not step.is_due_by(last)
 }
 
+// What it holds for the next report, and what its next step adds by `last`, come to over `limit`.
+spec fn Processor.is_about_to_pass(self, limit: Size, last: Cycle) -> Bool {
+  @state is :running and @held() + @count_next_events(last) > limit
+}
+
+// A run has led from one processor to the other, and its next step would take it past the limit.
+pub spec fn is_at_limit(start: Processor, end: Processor, limit: Size, last: Cycle) -> Bool {
+  end.code == start.code
+    and is_explained(start, end, end.trace, end.outputs, end.ended)
+    and end.is_about_to_pass(limit, last)
+}
+
 // The trace leads from one processor to the other, and accounts for each input, output and budget.
 spec fn is_explained(
   start: Processor,

@@ -1,5 +1,6 @@
-import punctual { Input, Processor, Report }
+import punctual { Input, Processor, Report, TooLarge }
 import random { Rng }
+import ../core/processor as core_processor { run_within }
 import ./model
 
 const lap = 1 << 32
@@ -110,6 +111,27 @@ test "a run that's cut into pieces, and told of its inputs late, is the same" (s
       budgets.extend(piece.budgets)
       done = last
       if done == trial.start + length { expect Report { ..piece, outputs, budgets } == whole }
+    }
+  }
+}
+
+// The limit is a small one here. bench/limit.stet tries the real one.
+test "a run is refused exactly when its report would pass the limit, and is otherwise the same" (
+  seed: u64,
+) {
+  var rng = random.new(seed)
+  for _ in 0..10 {
+    Trial { source, program, inputs, start } = new_trial(edit rng)
+    until = start + rng.below(length + 1)
+    expected = model.run(program, inputs, until, start)
+    events = expected.outputs.size + expected.budgets.size
+    for limit in [0, rng.below(events + 1), max(events - 1, 0), events, events + 1] {
+      var processor = Processor.new(program, inputs, start)
+      if events > limit {
+        expect run_within(edit processor, until, limit) fails TooLarge { .. }
+      } else {
+        expect (source, run_within(edit processor, until, limit)) == (source, expected)
+      }
     }
   }
 }
