@@ -71,9 +71,12 @@ pub fn run(program: [u8], inputs: [Input], until: Cycle, start: Cycle = 0) -> Re
     every budget in result.budgets { budget.outcome is not :met or budget.opened < budget.wanted }
   }
 
-  // A program is only bad if it can't be decoded, and a run lasts as long as it was asked to.
+  // A program is only bad if it can't be decoded.
   claim (fails BadProgram) == (instructions.decode(program) fails)
-  claim if succeeds and result.state is :running { result.cycle == max(until, start) }
+
+  // A report is about the cycles that were asked for, and covers all of them unless it stopped.
+  claim if succeeds { start <= result.cycle <= until }
+  claim if succeeds and result.state is :running { result.cycle == until }
 
   // It's only too large if a processor that was loaded in the same way would pass the limit.
   claim if fails TooLarge(refusal) and Processor.new(program, inputs, start) returns loaded {
