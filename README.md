@@ -55,6 +55,7 @@ or the like.
 | Refusal | When |
 |-|-|
 | `BadProgram` | The bytes aren't a program. |
+| `EndsBeforeStart` | `until` is before `start`, and it gives both. They may be equal. |
 | `TooLarge` | The report would hold more than 16,777,216 outputs and ended budgets, counted together. The run stops as it comes to the first one too many, by when it has taken up to 1.1 GB. |
 
 An `until` of `1 << 62` means "until it stops", and is **only for firmware that stops.** Only waits are
@@ -65,6 +66,9 @@ Run a long stretch in pieces, and keep them to a size that fits, since a piece i
 holds every event, so **a piece can take 64 bytes for each cycle,** or 0.64 GB for 10 million cycles, and may
 reserve twice that. A network's can take about as much for each machine. Firmware can't make a processor grow
 from one piece to the next. Only the inputs that you add can, since each is kept until it's read.
+
+**A piece that ends before the start runs nothing,** on a processor or a network. Its report is `running`, with
+nothing missed, so if you move `start`, move the ends of your pieces too.
 
 [demo/](demo/main.stet) has two machines and a base station that share a radio while their clocks wrap,
 and is a good place to start. To see it, run `stet build demo/main.stet -o tmp/demo && tmp/demo`.
@@ -246,6 +250,8 @@ For a processor on its own, with any program and inputs, and for each call of `r
   cycle that's been simulated, and then changes nothing.
 - **A run isn't cut short.** Unless it's refused, or the firmware halts or faults, it does all that's due by
   its last cycle. It only halts at a `halt`, only faults for a reason listed above, and then stays stopped.
+- **`run` only reports on the cycles that you asked for.** If the program is good, it's refused as ending
+  before its start exactly when it does.
 - **`run` never holds more than 16,777,216 outputs and ended budgets,** even on its way to a refusal. It's
   only refused as too large when an instruction or a trap that's due by its last cycle would pass that
   number. What that comes to in bytes was only measured.

@@ -46,6 +46,15 @@ pub type Radio = setup.Radio
 pub type Slot = setup.Slot
 pub type Totals = tally.Totals
 
+// A run whose last cycle is before its start. It would run nothing, and so look clean.
+pub data EndsBeforeStart { until: Cycle, start: Cycle }
+
+EndsBeforeStart is Shown {
+  fn text(self) -> Text {
+    "the run's last cycle, {@until}, is before its start, {@start}"
+  }
+}
+
 // The most outputs and ended budgets that `run` reports, counted together. They take up to 1 GiB.
 const max_events = 1 << 24
 
@@ -55,7 +64,7 @@ pub fn assemble(source: Str) -> List<u8> fails BadAssembly { assembler.assemble(
 // Runs a program from the cycle `start` until it stops, or up to and including the cycle `until`.
 // The inputs can be in any order. If the report would be too large, use a Processor instead.
 pub fn run(program: [u8], inputs: [Input], until: Cycle, start: Cycle = 0) -> Report
-    fails BadProgram | TooLarge {
+    fails BadProgram | EndsBeforeStart | TooLarge {
   claim if succeeds {
     nesting.never_extends(result.all_budgets())
       and nesting.outermost_is_missed(result.all_budgets())
@@ -71,8 +80,10 @@ pub fn run(program: [u8], inputs: [Input], until: Cycle, start: Cycle = 0) -> Re
     every budget in result.budgets { budget.outcome is not :met or budget.opened < budget.wanted }
   }
 
-  // A program is only bad if it can't be decoded.
+  // A bad program is refused first, and then a last cycle that's before the start.
   claim (fails BadProgram) == (instructions.decode(program) fails)
+  claim (fails EndsBeforeStart) == (instructions.decode(program) succeeds and until < start)
+  claim if fails EndsBeforeStart(refusal) { refusal.until == until and refusal.start == start }
 
   // A report is about the cycles that were asked for, and covers all of them unless it stopped.
   claim if succeeds { start <= result.cycle <= until }
@@ -103,5 +114,6 @@ pub fn run(program: [u8], inputs: [Input], until: Cycle, start: Cycle = 0) -> Re
   }
 
   var machine = Processor.new(program, inputs, start)
+  if until < start { fail EndsBeforeStart { until, start } }
   processor.run_within(edit machine, until, max_events)
 }
