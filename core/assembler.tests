@@ -143,6 +143,33 @@ test "a length is refused exactly when it has no register and is out of range" (
   expect code_of(other)[0].constant == u32.wrap(n)
 }
 
+test "a move that would change its sign is refused" {
+  move = each("-3_000_000_000", "3_000_000_000", "2147483648", "-2147483649")
+  expect message_for("adjust {move}")
+    == "line 1: '{move}' isn't a value from -2147483648 to 2147483647"
+}
+
+// Returns the first instruction's constant, or else the refusal.
+fn constant_in(source: Str) -> Text {
+  code = code_of(source) catch _ { return message_for(source) }
+  "{code[0].constant}"
+}
+
+test constant_in {
+  "set r1, -4294967295" => "line 1: '-4294967295' isn't a value from -2147483648 to 4294967295"
+  "set r1, -2147483649" => "line 1: '-2147483649' isn't a value from -2147483648 to 4294967295"
+  "set r1, -2147483648" => "2147483648"
+  "set r1, 4294967295"  => "4294967295"
+}
+
+test "it's an instruction's finished value that counts, and only if it has no register" {
+  expect constant_in("x = -3_000_000_000\nset r1, x")
+    == "line 2: 'x' isn't a value from -2147483648 to 4294967295"
+  expect constant_in("x = -3_000_000_000\nset r1, x + 3_000_000_001") == "1"
+  expect constant_in("adjust 3_000_000_000 - 2_999_999_999") == "1"
+  expect constant_in("add r1, r0, r2 - 3_000_000_000") == "1294967296"
+}
+
 test "the longest program is assembled, and a longer one is refused" {
   expect assemble("halt\n".repeat(65_535) + "last: jump last").size == 65_536 * 8
   expect assemble("halt\n".repeat(65_537)) fails BadAssembly { line: 65_537, mistake: :too_long }

@@ -59,6 +59,18 @@ test after_moves {
   0, -3_000_000_000             => (:halted, 3, 1_294_967_296)
 }
 
+// Returns the state, the cycle and the offset.
+fn ending(source: Str) -> (punctual.State, Int, Int) {
+  report = run("{source} | halt")
+  (report.state, report.cycle, report.offset)
+}
+
+test ending {
+  "adjust 2147483647"               => (:halted, 2, 2_147_483_647)
+  "adjust -2147483648"              => (:faulted(:bad_adjustment), 1, 0)
+  "set r1, 0xffff_ffe2 | adjust r1" => (:halted, 3, -30)
+}
+
 test "a move changes neither a sleep nor when an input arrives" {
   move = each(-furthest, -30, 30, furthest)
   source = "adjust {move} | sleep 10 | poll r1, 0 | send r1, 1 | recv r1, 0 | send r1, 1 | halt"
