@@ -170,6 +170,42 @@ test "it's an instruction's finished value that counts, and only if it has no re
   expect constant_in("add r1, r0, r2 - 3_000_000_000") == "1294967296"
 }
 
+// The numbers that a word can stand for, as the value of this instruction.
+fn meanings(op: Op, word: u32) -> List<Int> {
+  unsigned = Int(word)
+  signed = Int(i32.wrap(word))
+  match op {
+    :sleep => [unsigned]
+    :adjust => [signed]
+    :budget => if signed >= 0 { [signed] } else { [] }
+    else => [unsigned, signed]
+  }
+}
+
+fn line_with(op: Op, value: Str) -> Text {
+  var operands = List<Text>()
+  if op.shape.has_result { operands.push("r1") }
+  if op.shape.has_left { operands.push("r2") }
+  operands.push(value)
+  if op.shape.has_target { operands.push("0") }
+  "{op.mnemonic} {operands.join(", ")}"
+}
+
+test "a number is assembled exactly when its instruction would still mean it" (drawn: u32) {
+  sizes = [Int(drawn), 0, 1, (1 << 31) - 1, 1 << 31, (1 << 31) + 1, (1 << 32) - 1]
+  for op in Op.all.filter(op => op.shape.has_value) {
+    for n in sizes + sizes.map(size => -size) {
+      line = line_with(op, "{n}")
+      word = u32.wrap(n)
+      expect (line, assemble(line) succeeds) == (line, meanings(op, word).has(n))
+      if assemble(line) succeeds { expect code_of(line)[0].constant == word }
+
+      // With a register, even r0, it's one part of a sum that wraps.
+      expect code_of(line_with(op, "{n} + r0"))[0].constant == word
+    }
+  }
+}
+
 test "the longest program is assembled, and a longer one is refused" {
   expect assemble("halt\n".repeat(65_535) + "last: jump last").size == 65_536 * 8
   expect assemble("halt\n".repeat(65_537)) fails BadAssembly { line: 65_537, mistake: :too_long }
