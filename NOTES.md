@@ -53,10 +53,10 @@
 - A program is refused before it runs if any instruction, reached or not, has an unknown opcode, writes
   to r0 or a register that doesn't exist, or names a label outside the program. Unused fields are
   ignored.
-- A move is limited only by where it leaves the offset. So `adjust 0x8000_0000`, which is −2^31, faults
-  unless the offset is above 0.
-- The assembler takes any 32-bit number for `adjust`, and keeps its low 32 bits. So `adjust 3_000_000_000`
-  moves the clock back, and `adjust -3_000_000_000` moves it forward.
+- A move is limited only by where it leaves the offset. So `adjust -2147483648` faults unless the offset
+  is above 0.
+- A number, a constant or a running sum that's 2^32 or more from 0 is refused as not fitting in 32 bits,
+  before its instruction's range is looked at.
 - After a move back, `until` and `slot` can wait again for a time that the clock has already shown. A slot
   that a move forward jumps over is missed until the next frame.
 

@@ -211,8 +211,16 @@ nothing, and the 256 are reported as open.
 
 **In assembly,** a line ends with LF, CR LF or a lone CR. `;` starts a comment, `name:` is a label and
 `name = 1000` is a constant, which can use the names above it. Numbers are decimal or `0x` hex, and can
-be joined by `+` and `-`. A length with no register in it is refused unless it's from 0 to 2^32 − 1 for
-`sleep`, or from 0 to 2^31 − 1 for `budget`. The same instructions still load if they're given as bytes.
+be joined by `+` and `-`. A value with no register in it is refused unless it's in the range below. It's the
+instruction's finished value that counts, so a constant or a part of a sum can be up to 2^32 − 1 either side
+of 0. The same instructions still load if they're given as bytes.
+
+| Instruction | From | To |
+|-|-|-|
+| `sleep` | 0 | 2^32 − 1 |
+| `budget` | 0 | 2^31 − 1 |
+| `adjust` | −2^31 | 2^31 − 1 |
+| Any other | −2^31 | 2^32 − 1 |
 
 ## What's proved
 
@@ -303,7 +311,7 @@ have the terms that those are proved in.
   do to their clocks. Random networks are run in each of those ways, for 600 cycles and for over a lap. The
   short runs are also compared with a separate model that counts every cycle.
 - That a network skips idle stretches.
-- The assembler, including the lengths that it refuses, apart from not crashing.
+- The assembler, including the values and lengths that it refuses, apart from not crashing.
 
 One thing is checked as your program runs: it panics if it gives a cycle that's negative or above 2^62.
 Test a number from outside with `punctual.Cycle.of(n)`.

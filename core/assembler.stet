@@ -16,7 +16,8 @@ pub type Mistake =
   | bad_register(Text)
   | bad_value(Text)
   | out_of_range(Text)
-  | bad_length(Text, u32)  // The number is the longest that's allowed.
+  | bad_length(Text, u32)      // The number is the longest that's allowed.
+  | bad_range(Text, Int, Int)  // The numbers are the lowest and the highest that are allowed.
   | bad_target(Text)
   | writes_r0
   | too_long
@@ -33,6 +34,7 @@ BadAssembly is Shown {
       :bad_value(text) => "'{text}' isn't a value that can go here"
       :out_of_range(text) => "'{text}' doesn't fit in 32 bits"
       :bad_length(text, longest) => "'{text}' isn't a length from 0 to {longest} cycles"
+      :bad_range(text, lowest, highest) => "'{text}' isn't a value from {lowest} to {highest}"
       :bad_target(text) => "'{text}' isn't the address of an instruction"
       :writes_r0 => "r0 is always 0, and can't be written"
       :too_long => "the program has more than {max_instructions} instructions"
@@ -130,10 +132,7 @@ fn read_instruction(text: Str, names: Names, program_size: Size) -> Instruction 
   if op.shape.has_value {
     operand = operands.pop() else fail wrong_operands(op)
     value = read_value(operand, names)
-    if value.register is none and longest_length(op) is some(longest) {
-      if not (0 <= value.constant <= longest) { fail :bad_length(operand, longest) }
-    }
-
+    if value.register is none { check_range(op, value.constant, operand) }
     instruction.right = value.register else 0
     instruction.constant = u32.wrap(value.constant)  // This is two's complement.
   }
@@ -146,6 +145,18 @@ fn read_instruction(text: Str, names: Names, program_size: Size) -> Instruction 
 
   if not operands.is_empty() { fail wrong_operands(op) }
   instruction
+}
+
+// Refuses a number whose low 32 bits would mean another number to the instruction.
+fn check_range(op: Op, number: Number, operand: Str) fails Mistake {
+  if longest_length(op) is some(longest) {
+    if not (0 <= number <= longest) { fail :bad_length(operand, longest) }
+    return
+  }
+
+  lowest = -clock.lap / 2
+  highest = if op is :adjust { clock.lap / 2 - 1 } else { clock.lap - 1 }
+  if not (lowest <= number <= highest) { fail :bad_range(operand, lowest, highest) }
 }
 
 // Returns none if the instruction's value isn't a length of time.

@@ -138,9 +138,10 @@ test "a length is refused exactly when it has no register and is out of range" (
   expect (assemble("sleep {n}") succeeds) == (n >= 0)
   expect (assemble("budget {n}, 0") succeeds) == (0 <= n < 1 << 31)
 
-  // With a register, even r0, it's assembled. So is a time on the clock.
-  other = each("sleep {n} + r0", "budget {n} + r0, 0", "until {n}, 0", "deadline {n}, 0")
+  // With a register, even r0, it's assembled. A time on the clock isn't a length.
+  other = each("sleep {n} + r0", "budget {n} + r0, 0")
   expect code_of(other)[0].constant == u32.wrap(n)
+  expect (assemble("{each("until", "deadline")} {n}, 0") succeeds) == (n >= -(1 << 31))
 }
 
 test "a move that would change its sign is refused" {

@@ -43,9 +43,20 @@ test "a slot goes by the moved clock, below 0 and past a wrap" {
 }
 
 // Returns the state, the cycle and the offset.
-fn after_moves(first: Int, second: Int) -> (punctual.State, Int, Int) {
-  report = run("adjust {first} | adjust {second} | halt")
+fn ending(source: Str) -> (punctual.State, Int, Int) {
+  report = run("{source} | halt")
   (report.state, report.cycle, report.offset)
+}
+
+test ending {
+  "adjust 2147483647"               => (:halted, 2, 2_147_483_647)
+  "adjust -2147483648"              => (:faulted(:bad_adjustment), 1, 0)
+  "set r1, 0xffff_ffe2 | adjust r1" => (:halted, 3, -30)
+}
+
+// With a register, even r0, the second move can be any word.
+fn after_moves(first: Int, second: Int) -> (punctual.State, Int, Int) {
+  ending("adjust {first} | adjust {second} + r0")
 }
 
 test after_moves {
@@ -57,18 +68,6 @@ test after_moves {
   1, 0x8000_0000                => (:halted, 3, -2_147_483_647)
   0, 3_000_000_000              => (:halted, 3, -1_294_967_296)
   0, -3_000_000_000             => (:halted, 3, 1_294_967_296)
-}
-
-// Returns the state, the cycle and the offset.
-fn ending(source: Str) -> (punctual.State, Int, Int) {
-  report = run("{source} | halt")
-  (report.state, report.cycle, report.offset)
-}
-
-test ending {
-  "adjust 2147483647"               => (:halted, 2, 2_147_483_647)
-  "adjust -2147483648"              => (:faulted(:bad_adjustment), 1, 0)
-  "set r1, 0xffff_ffe2 | adjust r1" => (:halted, 3, -30)
 }
 
 test "a move changes neither a sleep nor when an input arrives" {
@@ -95,7 +94,7 @@ test "moving the clock back doesn't let an inner deadline outlast the one around
 }
 
 test "a move that's trapped, or hasn't finished, moves nothing" {
-  trapped = run("budget 0, late | adjust {each(5, 0x8000_0000)} | late: halt")
+  trapped = run("budget 0, late | adjust {each(5, -0x8000_0000)} | late: halt")
   expect trapped.state == :halted and trapped.offset == 0
   expect run("adjust 5 | halt", until: 0).offset == 0
   expect run("adjust 5 | halt", until: 1).offset == 5

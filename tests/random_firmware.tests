@@ -18,7 +18,7 @@ const templates = """
   jump L|call L|goto r15|beq R, V, L|bne R, V, L|blt R, V, L|bge R, V, L|halt
   send R, C|send R, C|send R, C|recv D, C|recv D, C|poll D, C|poll D, C
   time D|time D|sleep N|sleep N|until T, L|until T, L|until R + N, L|slot r5, N|slot r5, N
-  slot R, N + 9|adjust N|adjust -N - N|adjust V|adjust H
+  slot R, N + 9|adjust N|adjust -N - N|adjust V|adjust r0 + H
   budget N, L|budget N, L|budget N, L|budget N, L|budget N + N + N, L|budget N + N + N, L
   budget R + N, L|budget R - N, L|budget R + X, L
   deadline T, L|deadline T, L|deadline R + N, L|end|end|end|slack D
@@ -40,7 +40,7 @@ fn fill_in(edit rng: Rng, template: Str, start: Int, first: Int, size: Int) -> T
       'N' => "{rng.below(36)}"
       'X' => "{rng.below(lap)}"
       'H' => "{lap / 2 - 3 + rng.below(7)}"
-      'V' => fill_in(edit rng, pick(edit rng, "N|R|R + N|R - N|-N|X"), start, first, size)
+      'V' => fill_in(edit rng, pick(edit rng, "N|R|R + N|R - N|-N|r0 + X"), start, first, size)
       'T' => "{(start + rng.below(length) + if rng.below(9) == 0 { lap / 2 } else { 0 }) % lap}"
       'C' => if rng.below(40) == 0 { "256" } else { "{rng.below(2)}" }
       'A' => if rng.below(9) == 0 { "{65_530 + rng.below(7)}" } else { "{rng.below(6)}" }
