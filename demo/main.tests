@@ -70,3 +70,26 @@ test "whatever the sensor does, the radio is only used inside the slot" (
 
   expect report.totals[0].out_of_slot == 0
 }
+
+// Returns what the firmware does in its first frame, if a reading of 441 comes on this cycle.
+fn given_441_on(cycle: u16) -> Text {
+  inputs = [
+    Input { at: 0, channel: setup, value: 100 },
+    Input { at: cycle, channel: sensor, value: 441 },
+  ]
+
+  var network = Network.new(radio, [Machine { ..monitor(100, []), inputs }])
+  report = network.run_until(999)
+  sent = report.messages.map(it => "{it.value} {if it.is_in_slot { "in" } else { "out of" }} slot")
+  lamps = report.machines[0].outputs.filter(it => it.channel == lamp).map(it => "lamp {it.value}")
+  (sent + lamps).join(", ")
+}
+
+test given_441_on {
+  110 => "21 in slot"
+  190 => "lamp 1"
+}
+
+test "a reading that only just fits, or only just doesn't, gives a message or the lamp" {
+  expect given_441_on(u16(each(120..=130))) is "21 in slot" | "lamp 1"
+}
