@@ -93,3 +93,37 @@ test given_441_on {
 test "a reading that only just fits, or only just doesn't, gives a message or the lamp" {
   expect given_441_on(u16(each(120..=130))) is "21 in slot" | "lamp 1"
 }
+
+// Returns how many messages and lamps there are in each frame, once the machine has been set up.
+fn signals_by_frame(machine: Machine, frames: Int) -> List<Int> {
+  var network = Network.new(radio, [machine], start)
+  _ = network.run_until(start + radio.frame - 1)
+  List.filled_by(frames, i => {
+    report = network.run_until(start + (i + 2) * radio.frame - 1)
+    expect report.totals[0].out_of_slot == 0
+    report.machines[0].outputs.size
+  })
+}
+
+// The firmware's timing only depends on when a reading comes and on its root, so this has every
+// case. The budget for the root runs out before it gets to 24.
+test "each frame has a message in slot or the lamp, whenever a reading comes and whatever it is" {
+  slot = each(0, 100, 800)
+  idle = monitor(u32(slot), [])
+  for delay in 0..=110 {
+    for root in 0..=24 {
+      at = start + radio.frame + slot + delay
+      reading = Input { at, channel: sensor, value: u32(root * root) }
+      machine = Machine { ..idle, inputs: idle.inputs + [reading] }
+      expect (delay, root, signals_by_frame(machine, 2)) == (delay, root, [1, 1])
+    }
+  }
+}
+
+test "so it does with any slot and any number of readings" (
+  first: u16,
+  readings: List<(u16, u16)>,
+) {
+  machine = monitor(first % 801, readings.map(((at, value)) => (at % 9000, u32(value))))
+  expect signals_by_frame(machine, 9) == List.filled(9, 1)
+}
