@@ -31,6 +31,7 @@
 14. Firmware that doesn't use `adjust` keeps its bytes, its answers and its speed.
 15. No firmware can make a one-call run hold more than 16,777,216 outputs and ended budgets, and one that
     isn't refused reports just what a processor would in one piece.
+16. Once it's set up, the demo sends one message in slot or lights its lamp in each frame, and never both.
 
 ## Other rules
 - A run has no limit on instructions. Its last cycle bounds it.

@@ -311,6 +311,7 @@ have the terms that those are proved in.
   do to their clocks. Random networks are run in each of those ways, for 600 cycles and for over a lap. The
   short runs are also compared with a separate model that counts every cycle.
 - That a network skips idle stretches.
+- That in each frame, the demo's firmware either sends one message in slot or lights its lamp.
 - The assembler, including the values and lengths that it refuses, apart from not crashing.
 
 One thing is checked as your program runs: it panics if it gives a cycle that's negative or above 2^62.

@@ -8,46 +8,46 @@ test "each machine sends inside its slot, or not at all" {
     The press has cycles 100 to 300 of each frame.
        121    budget at 5: met, with 82 cycles to spare
        175    budget at 8: met, with 97 cycles to spare
-       179    radio sends 7
-       180  slot: met, with 100 cycles to spare
+       176  slot: met, with 100 cycles to spare
+       180    radio sends 7
       1111    budget at 5: met, with 92 cycles to spare
       1262    budget at 8: missed, so its handler runs
-      1266    radio sends 21
-      1267  slot: met, with 13 cycles to spare
+      1263  slot: met, with 13 cycles to spare
+      1267    radio sends 21
       2203    budget at 5: missed, so its handler runs
-      2207    radio sends 0
-      2208  slot: met, with 72 cycles to spare
+      2204  slot: met, with 72 cycles to spare
+      2208    radio sends 0
     It ran 174 instructions in 3000 cycles.
 
     The lathe has cycles 300 to 500 of each frame.
        306    budget at 5: met, with 97 cycles to spare
        395    budget at 8: met, with 62 cycles to spare
-       399    radio sends 12
-       400  slot: met, with 80 cycles to spare
+       396  slot: met, with 80 cycles to spare
+       400    radio sends 12
       1391    budget at 5: met, with 12 cycles to spare
-      1480    budget at 8: discarded, though it wanted until 1542
-      1480  slot: missed, so its handler runs
-      1485  lamp on
+      1476    budget at 8: discarded, though it wanted until 1542
+      1476  slot: missed, so its handler runs
+      1481  lamp on
       2351    budget at 5: met, with 52 cycles to spare
-      2384    budget at 8: met, with 96 cycles to spare
-      2388    radio sends 4
-      2389  slot: met, with 91 cycles to spare
-    It ran 181 instructions in 3000 cycles.
+      2384    budget at 8: met, with 92 cycles to spare
+      2385  slot: met, with 91 cycles to spare
+      2389    radio sends 4
+    It ran 178 instructions in 3000 cycles.
 
     The base station only listens.
-       203  display shows 7
-       423  display shows 12
-      1290  display shows 21
-      2231  display shows 0
-      2412  display shows 4
+       204  display shows 7
+       424  display shows 12
+      1291  display shows 21
+      2232  display shows 0
+      2413  display shows 4
     It ran 15 instructions in 3000 cycles.
 
     The radio carried 5 messages.
-       179  7 from the press, in slot
-       399  12 from the lathe, in slot
-      1266  21 from the press, in slot
-      2207  0 from the press, in slot
-      2388  4 from the lathe, in slot
+       180  7 from the press, in slot
+       400  12 from the lathe, in slot
+      1267  21 from the press, in slot
+      2208  0 from the press, in slot
+      2389  4 from the lathe, in slot
     The press's totals: 3 sent, 0 collided, 0 out of slot, 0 lost, 0 silent slots
     The lathe's totals: 2 sent, 0 collided, 0 out of slot, 0 lost, 1 silent slot
     The base station's totals: 0 sent, 0 collided, 0 out of slot, 0 lost, 0 silent slots

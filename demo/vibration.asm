@@ -1,9 +1,11 @@
 ; Once in each frame, reads how much power a machine's vibration has, and sends its square root,
-; which is the amplitude. The radio may only be used in this machine's own slot.
+; which is the amplitude. The radio may only be used in this machine's own slot. Each frame has
+; either one message or the lamp, and never both.
 
 frame = 1000
 slot_length = 200
 airtime = 20
+send_cost = 4
 
 setup = 0       ; input: where this machine's slot starts in the frame
 sensor = 1      ; input
@@ -16,7 +18,7 @@ lamp = 1        ; output, for a technician
 next_frame:
         slot r1, r2
         ; Opening the budget takes the slot's first cycle, and the message needs its last ones.
-        budget slot_length - airtime - 1, overrun
+        budget slot_length - send_cost - airtime - 1, overrun
 
         set r4, 0
         budget 100, report                  ; If the sensor is silent, report 0.
@@ -32,8 +34,10 @@ root:   blt r3, r5, found                   ; A square is a sum of odd numbers.
         jump root
 found:  end
 
-report: send r4, radio
-        end
+        ; The budget has left time to send, so it ends first. An `end` that came after the `send`
+        ; could be trapped, and light the lamp when the message had already gone.
+report: end
+        send r4, radio
         jump next_frame
 
 overrun:                                    ; No message would fit now, so stay off the air.
