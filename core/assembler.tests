@@ -113,6 +113,22 @@ test "a number that's too large doesn't fit in 32 bits, however many digits it h
   expect message_for("set r1, {number}z") == "line 1: '{number}z' isn't a value that can go here"
 }
 
+test "an r with only digits after it is never a name, however many there are" {
+  word = "r" + each("16", "9223372036854775807", "9223372036854775808", "9".repeat(each(23, 1000)))
+  for source in ["{word}: halt", "{word} = 5"] {
+    expect message_for(source) == "line 1: '{word}' can't be used as a name"
+  }
+
+  for source in ["set r1, {word}", "set r1, 5 + {word}", "time {word}", "jump {word}"] {
+    expect message_for(source) == "line 1: '{word}' isn't one of the registers r0 to r15"
+  }
+}
+
+test "any other word that starts with r can be a name" {
+  word = each("r2d2", "r", "r_1", "r1_0", "r0x1", "r{"9".repeat(23)}a")
+  expect code_of("{word}: jump {word}") == [Instruction { op: :jump, target: 0 }]
+}
+
 test "leading zeros don't make a number too large" {
   expect code_of("set r1, {each("", "0x")}{"0".repeat(1000)}7")[0].constant == 7
 }
