@@ -210,10 +210,12 @@ either way, and it moves nothing. `too_deep` is a `budget` or `deadline` when 25
 nothing, and the 256 are reported as open.
 
 **In assembly,** a line ends with LF, CR LF or a lone CR. `;` starts a comment, `name:` is a label and
-`name = 1000` is a constant, which can use the names above it. Numbers are decimal or `0x` hex, and can
-be joined by `+` and `-`. A value with no register in it is refused unless it's in the range below. It's the
-instruction's finished value that counts, so a constant or a part of a sum can be up to 2^32 − 1 either side
-of 0. The same instructions still load if they're given as bytes.
+`name = 1000` is a constant, which can use the names above it. An `r` with only digits after it is never a
+name. Numbers are decimal or `0x` hex, and can be joined by `+` and `-`.
+
+A value with no register in it is refused unless it's in the range below. It's the instruction's finished
+value that counts, so a constant or a part of a sum can be up to 2^32 − 1 either side of 0. The same
+instructions still load if they're given as bytes.
 
 | Instruction | From | To |
 |-|-|-|

@@ -110,7 +110,7 @@ fn is_name(word: Str) -> Bool {
 }
 
 fn looks_like_register(word: Str) -> Bool {
-  word.strip_prefix("r") is some(digits) and digits.parse_digits(10) is not none
+  word.strip_prefix("r") is some(digits) and digits.parse_size_clamped() is not none
 }
 
 fn read_instruction(text: Str, names: Names, program_size: Size) -> Instruction fails Mistake {
