@@ -1,15 +1,16 @@
 # Notes
 
 ## Open questions
-- Should `adjust` move a `deadline` that's already open? I took it that it shouldn't: the budget keeps the
-  true cycle that it got when it opened, even if the clock no longer shows its time then. Otherwise code in
-  an inner budget could put off the deadline around it, against rule 1, or jump the clock over it, so that
-  there'd be no "very cycle" for rule 4.
+- Should a value that's 2^32 or more from 0, as in `adjust 5_000_000_000`, be refused with its instruction's
+  range? I took it that it keeps the refusal that it had, with its line and "doesn't fit in 32 bits", as it
+  does for `sleep` and `budget`. That also goes for a constant or a running sum that's so large, even if the
+  finished value would be in range.
 
 ## Rules that must always hold
 1. An inner budget can never extend the deadline around it.
 2. Nothing after a timed wait runs early, even when the clock wraps. `until` and `slot` go by the machine's
-   own clock, wherever `adjust` has moved it.
+   own clock, wherever `adjust` has moved it. That clock can only judge a time that's within 2^31 cycles, so
+   an `until` for a time that's 2^31 or more cycles ahead goes to its late label at once.
 3. When several deadlines expire together, the outermost handler runs and the inner ones are
    discarded.
 4. A missed deadline traps on that very cycle. Nothing in the budget is sent after it, and work that
@@ -20,6 +21,8 @@
 7. Bad firmware is refused or faults, and never crashes the program that's trying it. When I run it in
    pieces, it can't make memory keep growing from one piece to the next.
 8. A budget whose time had passed when it opened is never reported as met, and nothing in it is sent.
+   For a `deadline`, that holds if it passed no more than 2^31 cycles ago. One that passed longer ago looks as
+   if it's still to come.
 9. No more than 256 budgets are ever open.
 10. On a network, every message is reported once, as it leaves the air. Nobody hears it earlier, or
     twice, or if it collided.
@@ -32,6 +35,7 @@
 15. No firmware can make a one-call run hold more than 16,777,216 outputs and ended budgets, and one that
     isn't refused reports just what a processor would in one piece.
 16. Once it's set up, the demo sends one message in slot or lights its lamp in each frame, and never both.
+17. An open `deadline` keeps its true cycle when the clock moves.
 
 ## Other rules
 - A run has no limit on instructions. Its last cycle bounds it.
@@ -56,8 +60,6 @@
   ignored.
 - A move is limited only by where it leaves the offset. So `adjust -2147483648` faults unless the offset
   is above 0.
-- A number, a constant or a running sum that's 2^32 or more from 0 is refused as not fitting in 32 bits,
-  before its instruction's range is looked at.
 - After a move back, `until` and `slot` can wait again for a time that the clock has already shown. A slot
   that a move forward jumps over is missed until the next frame.
 

@@ -1,5 +1,7 @@
 # Reviews
 
+The owner has settled all ten points that the two reviews below left open. README.md and NOTES.md say what holds now.
+
 ## 2027-01-07, at b40ff55
 
 **No bug found.**
