@@ -206,6 +206,12 @@ pub fn run_within(edit processor: Processor, last: Cycle, limit: Size) -> Report
       and processor.budgets.is_snapshot(result.open_budgets, result.cycle, processor.core.pc)
   }
 
+  claim if succeeds {
+    never_extends(result.all_budgets())
+      and outermost_is_missed(result.all_budgets())
+      and are_distinct(result.all_budgets())
+  }
+
   processor.simulate(last, limit)
   if processor.state is :running and processor.would_pass(limit, last) { fail TooLarge { limit } }
   processor.simulated = max(last, processor.simulated else 0)
