@@ -2,7 +2,6 @@
 
 part processor_rules
 
-import hint
 import ./budgets { Budget, Budgets, Opening }
 import ./clock { Cycle, Offset, Upcoming }
 import ./datapath { Datapath, Fault, only_computes }
@@ -280,7 +279,10 @@ fn Processor.simulate(edit self, last: Cycle, limit: Size) {
     spec before = self
     prove is_explained(old self, self, @trace, @outputs, @ended)
     prove has_kept_to_time(old self, self, @outputs, last)
-    if @would_pass(limit, last) or not @step(last) { break }
+
+    // No step adds more than a full stack of budgets, so there's seldom any need to look ahead.
+    if @held() > limit - budgets.max_open and @would_pass(limit, last) { break }
+    if not @step(last) { break }
     proof step_is_explained(old self, before, self)
     proof step_keeps_to_time(old self, before, self, last)
     @trace = proof_only(extended_trace(before, self))
@@ -396,20 +398,16 @@ fn Processor.held(self) -> Int { @outputs.size + @ended.size }
 
 // Whether the next step would leave more than `limit` outputs and ended budgets for the report.
 fn Processor.would_pass(self, limit: Size, last: Cycle) -> Bool {
-  claim result == (@held() + @count_next_events(last) > limit)
-
-  // No step adds more than a full stack of budgets, so there's seldom any need to look at it.
-  @held() > limit - budgets.max_open and @held() + @count_next_events(last) > limit
+  @held() + @count_next_events(last) > limit
 }
 
 // Returns how many outputs and ended budgets the next step will add, if it comes by `last`.
 fn Processor.count_next_events(self, last: Cycle) -> Int {
-  hint.no_inline()  // It seldom runs, and would take registers from the loop in `simulate`.
-
   instruction = @code.get(@core.pc) else return 0
   finish = @finish_cycle(instruction)
   if @budgets.deadline() is some(deadline) and finish > deadline and deadline <= last {
-    return @budgets.stack.count(budget => budget.deadline == deadline)
+    kept = @budgets.stack.partition_point(budget => budget.deadline > deadline)
+    return @budgets.stack.size - kept
   }
 
   // An instruction that faults adds nothing.
