@@ -44,7 +44,7 @@ missed, with slack 0
 | `run(program, inputs, until, start = 0)` | Simulates up to and including the cycle `until`, and returns a `Report`. Set `start` just below 2^32 to try a wrap. |
 | `Processor.new(program, inputs, start = 0)` | Loads a program to run in pieces, as for a long run or for inputs that answer its outputs. |
 | `processor.run_until(cycle)` | Carries on, and reports what has happened since the last call. |
-| `processor.add_inputs(inputs)` | Adds inputs. It fails if one is for a cycle that's been simulated. |
+| `processor.add_inputs(inputs)` | Adds inputs. It fails, and adds none, if one is for a cycle that's been simulated. |
 
 A `Report` has the `outputs`, the `budgets` that ended (`met`, `missed` or `discarded`), the
 `open_budgets`, the `state` (`running`, `halted` or `faulted`), the `registers` and the clock's `offset`.
@@ -198,7 +198,7 @@ cycles that you give or get back are true ones: inputs, stamps, budgets and the 
 network's frames and slots, so a machine whose clock is too far out sends out of slot.
 
 **Budgets** nest up to 256 deep. Each gets the deadline that it asks for, or the one around it if that's
-sooner, and its `end` has to finish by then. Otherwise, on the deadline's own cycle, the instruction
+sooner, and its `end` has to finish by then, if only with a slack of 0. Otherwise, on the deadline's own cycle, the instruction
 that's under way is abandoned, every budget with that deadline is closed, and the handler of the
 outermost of them starts. A handler is ordinary code that's still inside any budgets further out. It
 doesn't return, and needs no `end` for its own budget.
@@ -213,8 +213,10 @@ nothing, and the 256 are reported as open.
 `name = 1000` is a constant, which can use the names above it. An `r` with only digits after it is never a
 name. Numbers are decimal or `0x` hex, and can be joined by `+` and `-`.
 
-A value with no register in it is refused unless it's in the range below. It's the instruction's finished
-value that counts, so a constant or a part of a sum can be up to 2^32 − 1 either side of 0. The same
+A number, a constant or a running sum that's 2^32 or more from 0 is refused, because it "doesn't fit in 32
+bits". Sums are worked out from the left, so `4294967295 + 1 - 1` is refused and `4294967295 - 1 + 1` isn't.
+
+An instruction's finished value also has to be in the range below, unless it has a register in it. The same
 instructions still load if they're given as bytes.
 
 | Instruction | From | To |
