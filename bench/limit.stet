@@ -10,6 +10,7 @@ const too_large =
 
 const sender = "a: send r0, 1\n jump a"
 const trapper = "a: budget 0, a\n halt"
+const late_sender = "a: budget 4, a\n send r0, 1\n jump a"
 
 // This is the first firmware in README.md.
 const radio = """
@@ -27,8 +28,10 @@ data WrongAnswer { name: Text }
 fn main() {
   measure("as many outputs as a report can hold", fill_with_outputs)
   measure("as many budgets", fill_with_budgets)
+  measure("half as many of each", fill_with_both)
   measure("one output more", () => is_too_large(sender, until: 100_663_300))
   measure("one budget more", () => is_too_large(trapper, until: limit + 1))
+  measure("one more of either", () => is_too_large(late_sender, until: 41_943_045))
   measure("one output more, from a processor", pass_the_limit_in_one_piece)
   measure("trapping for good", () => is_too_large(trapper, until: forever))
   measure("missing every frame for good", () => is_too_large(radio, until: forever))
@@ -49,6 +52,11 @@ fn fill_with_outputs() -> Bool {
 
 fn fill_with_budgets() -> Bool {
   punctual.run(punctual.assemble(trapper), [], until: limit).budgets.size == limit
+}
+
+fn fill_with_both() -> Bool {
+  report = punctual.run(punctual.assemble(late_sender), [], until: 41_943_044)
+  (report.outputs.size, report.budgets.size, report.open_budgets.size) == (8_388_608, 8_388_608, 1)
 }
 
 fn pass_the_limit_in_one_piece() -> Bool {

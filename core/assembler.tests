@@ -179,6 +179,13 @@ test constant_in {
   "set r1, 4294967295"  => "4294967295"
 }
 
+test "a running sum has to fit in 32 bits, and that comes before the instruction's range" {
+  expect constant_in("set r1, 4294967295 - 1 + 1") == "4294967295"
+  expect constant_in("set r1, 4294967295 + 1 - 1")
+    == "line 1: '4294967295 + 1 - 1' doesn't fit in 32 bits"
+  expect constant_in("adjust 5_000_000_000") == "line 1: '5_000_000_000' doesn't fit in 32 bits"
+}
+
 test "it's an instruction's finished value that counts, and only if it has no register" {
   expect constant_in("x = -3_000_000_000\nset r1, x")
     == "line 2: 'x' isn't a value from -2147483648 to 4294967295"

@@ -1,4 +1,4 @@
-import punctual { Budget, Outcome, Output, Report }
+import punctual { Budget, Input, Outcome, Output, Report }
 import ./helpers { run, stamps }
 
 const lap = 1 << 32
@@ -40,6 +40,36 @@ test "work that ends on the deadline is on time, and one cycle more isn't" {
 
   report = run("budget 3, outer | mul r1, r1, 2 | end | halt | {handlers}")
   expect outcomes(report) == [(:missed, 0)] and traps(report) == [(1, 4)]
+}
+
+// Runs the first firmware in README.md for a frame, and says what it sent and how its budget ended.
+fn with_reading_on(at: Int) -> Text {
+  source = """
+    set r1, 1000
+    frame: slot r1, 200 | budget 50, frame | recv r2, 0 | send r2, 7 | end | jump frame
+    """
+
+  report = run(source, until: 999, inputs: [Input { at, channel: 0, value: 42 }])
+  [budget] = report.budgets else panic("a frame has one budget")
+  sent = report.outputs.map(output => (output.value, output.at))
+  "sent {sent}, {budget.outcome} at {budget.last_address} with slack {budget.slack}"
+}
+
+// An `end` costs a cycle, so a send on the deadline's own cycle is in a budget that's then missed.
+test with_reading_on {
+  246 => "sent [(42, 250)], met at 5 with slack 0"
+  247 => "sent [(42, 251)], missed at 5 with slack 0"
+  248 => "sent [], missed at 4 with slack 0"
+}
+
+test "leaving the program on a deadline's cycle is a fault, and not a trap" {
+  outside = run("h: budget 1, h | set r1, 1", until: 100)
+  expect outside.state == :faulted(:outside_program) and outside.cycle == 2 and outside.address == 2
+  expect outside.budgets.is_empty() and outside.open_budgets.map(budget => budget.slack) == [0]
+
+  inside = run("budget 1, h | set r1, 1 | h: halt", until: 100)
+  expect outcomes(inside) == [(:missed, 0)] and inside.budgets[0].deadline == 2
+  expect inside.state == :halted and inside.cycle == 3
 }
 
 test "a trap comes on the very cycle, and the instruction that's under way does nothing" {

@@ -123,6 +123,29 @@ test "asking for an earlier cycle doesn't let an input into the past" {
   expect processor.add_inputs([input_at(50, 1)]) fails LateInput { simulated: 100, .. }
 }
 
+test "cycles before the start, and after a halt, count as simulated too" {
+  var processor = Processor.new(program_of("recv r1, 0 | send r1, 1 | halt"), [], start: 1000)
+  _ = processor.run_until(500)
+  expect processor.add_inputs([input_at(500, 6, channel: 0)]) fails LateInput { simulated: 500, .. }
+  processor.add_inputs([input_at(501, 7, channel: 0)])
+
+  first = processor.run_until(2000)
+  expect first.outputs == [Output { at: 1006, channel: 1, value: 7 }]
+  expect first.state == :halted and first.cycle == 1007
+  expect processor.add_inputs([input_at(2000, 8)]) fails LateInput { simulated: 2000, .. }
+  processor.add_inputs([input_at(2001, 9)])
+
+  second = processor.run_until(3000)
+  expect second.state == :halted and second.cycle == 1007 and second.outputs.is_empty()
+}
+
+test "an input for cycle 0 is only late once that cycle has been simulated" {
+  var processor = Processor.new(program_of(echo), [])
+  processor.add_inputs([input_at(0, 1)])
+  _ = processor.run_until(0)
+  expect processor.add_inputs([input_at(0, 2)]) fails LateInput { simulated: 0, .. }
+}
+
 // If each reply costs as much as the inputs that are waiting, this goes over a test's limit on
 // work.
 test "a reply can be added in each frame, ahead of a long timetable on the same channel" {

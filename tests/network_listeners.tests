@@ -63,6 +63,14 @@ test "one that reads a cycle later loses it, and another listener still gets it"
     == [(16_104, [base])]
 }
 
+test "a full listener doesn't lose a message that collided" {
+  given = machines(lathe_source: "sleep 16105 | send r0, 9 | halt", base_source: "recv r1, 0")
+  report = run(given, until: 17_999)
+  expect report.messages[16..].map(it => (it.at, it.has_collided, it.lost_by))
+    == [(16_104, true, []), (16_110, true, []), (17_104, false, [base])]
+  expect report.totals[base].lost == 1
+}
+
 // The 17th message arrives on cycle 16,124.
 fn is_lost_by_a_base_that_halts_on(cycle: Int) -> Bool {
   given = machines(lathe_source: "halt", base_source: "sleep {cycle - 2} | halt")

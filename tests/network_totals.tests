@@ -1,5 +1,5 @@
 import punctual { Network, Radio, Totals }
-import ./factory { base, echo, lathe, machines, press, radio, run, sender }
+import ./factory { base, echo, lathe, machines, press, radio, run, sender, summary }
 import ./helpers { last_cycle }
 
 test "a good run only totals messages, even when the clocks wrap" {
@@ -60,6 +60,13 @@ test silent_slots {
   sender(196, 7), 0, 200                                => 1
   "send r0, 9 | halt", 101, 1200                        => 1
   "sleep 100 | send r0, 9 | send r0, 9 | halt", 0, 1200 => 1
+}
+
+test "a message can be in a slot that began before the start" {
+  alone = [machines("send r0, 9 | halt")[press]]
+  (until, silent_slots) = each((1199, 0), (1200, 1))
+  report = run(alone, until, start: 150)
+  expect summary(report) == "154" and report.totals == [Totals { messages: 1, silent_slots }]
 }
 
 test "asking for an earlier cycle takes no silent slot back" {
