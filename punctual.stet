@@ -12,7 +12,6 @@ import ./core/clock
 import ./core/datapath
 import ./core/inbox
 import ./core/instructions
-import ./core/nesting
 import ./core/network
 import ./core/processor
 import ./core/setup
@@ -65,11 +64,7 @@ pub fn assemble(source: Str) -> List<u8> fails BadAssembly { assembler.assemble(
 // The inputs can be in any order. If the report would be too large, use a Processor instead.
 pub fn run(program: [u8], inputs: [Input], until: Cycle, start: Cycle = 0) -> Report
     fails BadProgram | EndsBeforeStart | TooLarge {
-  claim if succeeds {
-    nesting.never_extends(result.all_budgets())
-      and nesting.outermost_is_missed(result.all_budgets())
-      and nesting.are_distinct(result.all_budgets())
-  }
+  claim if succeeds { processor.is_well_budgeted(result) }
 
   // No firmware can make a report larger than this.
   claim if succeeds { result.outputs.size + result.budgets.size <= 16_777_216 }

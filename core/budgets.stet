@@ -89,12 +89,29 @@ pub fn Budgets.close(edit self, now: Cycle, address: Size) -> Budget? {
   innermost.report(:met, @stack.size, now, address)
 }
 
-// Ends every budget whose deadline is `now`, and returns the handler of the outermost of them.
-pub fn Budgets.expire(edit self, now: Cycle, address: Size, edit ended: List<Budget>) -> u16 {
+// Returns the depth of the outermost budget whose deadline is `now`.
+pub fn Budgets.outermost_expired(self, now: Cycle) -> Size {
   require @deadline() == now
+  claim @have_expired_from(result, now)
+
+  var depth = @stack.size - 1
+  while depth > 0 and @stack[depth - 1].deadline == now { depth -= 1 }
+  depth
+}
+
+// Ends the expired budgets, from the depth `outermost` inward, and returns that one's handler.
+pub fn Budgets.expire(
+  edit self,
+  outermost: Size,
+  now: Cycle,
+  address: Size,
+  edit ended: List<Budget>,
+) -> u16 {
+  require outermost < @stack.size
+  proved require @deadline() == now and @have_expired_from(outermost, now)
 
   // Exactly the budgets that still have time stay open, and the first of the others is handled.
-  claim @stack.size < old @stack.size and @stack == (old @stack)[..@stack.size]
+  claim @stack.size == outermost and @stack == (old @stack)[..outermost]
   claim every depth, budget in old @stack { (depth < @stack.size) == (budget.deadline > now) }
   claim result == (old @stack)[@stack.size].handler
   claim (old ended).is_prefix_of(ended)
@@ -102,9 +119,6 @@ pub fn Budgets.expire(edit self, now: Cycle, address: Size, edit ended: List<Bud
   claim every opening: Opening {
     @count(ended, opening) == (old self).count(old ended, opening)
   }
-
-  var outermost = @stack.size - 1
-  while outermost > 0 and @stack[outermost - 1].deadline == now { outermost -= 1 }
 
   for depth in reverse outermost..@stack.size {
     invariant every opening: Opening {
@@ -145,6 +159,12 @@ fn OpenBudget.report(
     deadline: @deadline,
     last_address,
   }
+}
+
+// The budgets from this depth inward have run out of time, and those around them haven't.
+spec fn Budgets.have_expired_from(self, outermost: Int, now: Int) -> Bool {
+  0 <= outermost < @stack.size
+    and every depth, budget in @stack { (depth < outermost) == (budget.deadline > now) }
 }
 
 // The budget is a true report of the one that's open at this depth.

@@ -6,9 +6,9 @@ part lockstep_rules
 import ./air { Air, Transmission }
 import ./clock { Cycle }
 import ./inbox { Input, has_added }
-import ./processor { LateInput, Report, no_end }
+import ./processor { LateInput, Report, is_well_budgeted, no_end }
 import ./setup { Airtime }
-import ./station { Role, Station, is_well_budgeted }
+import ./station { Role, Station }
 import ./tally { Message, Tally, are_machines }
 
 pub type Lockstep {

@@ -11,9 +11,9 @@ import ./clock { Cycle }
 import ./inbox { Input, has_added }
 import ./instructions
 import ./lockstep { Lockstep, are_the_same, has_only_heard }
-import ./processor { LateInput, Output, Report }
+import ./processor { LateInput, Output, Report, is_well_budgeted }
 import ./setup { BadNetwork, Machine, Radio }
-import ./station { Role, Station, is_well_budgeted }
+import ./station { Role, Station }
 import ./tally { Message, Totals, adds_up }
 
 // What happened in one call of `run_until`.

@@ -68,6 +68,7 @@ const no_limit = Size.largest()
 // This is when a wait for an input ends, if there's none to come.
 internal const no_end = Int.max_value()
 
+// The `where` isn't a claim, since a claim would leave the loop in `simulate` testing it each step.
 pub type Processor {
   code: List<Instruction>,
   core: Datapath,
@@ -82,14 +83,13 @@ pub type Processor {
 
   // What the latest call of `run_until` did.
   trace: ProofOnly<Trace>,
-}
+} where code.size <= max_instructions and core.executed <= core.now
   // Time never passes the deadline of a budget that's open. Nor is one half a lap ahead, as it
   // would be if a time in the past had been taken for one to come.
   claim every budget in @budgets.stack { @core.now <= budget.deadline < @core.now + clock.lap / 2 }
   claim every budget in @ended { is_honest(budget) }
   claim every budget in @budgets.stack { @code.get(budget.address)?.target == budget.handler }
   claim is_well_nested(@ended, @budgets.stack) and @were_opened_before(@core.now + 1)
-  claim @code.size <= max_instructions and @core.executed <= @core.now
   claim @is_running_or_has_reason()
   // Nothing but its own firmware moves its clock.
   claim @core.offset == 0 or any instruction in @code { instruction.op is :adjust }
@@ -141,83 +141,36 @@ pub fn Processor.add_inputs(edit self, inputs: [Input]) fails LateInput {
 // instruction that's under way by then carries on in the next call.
 pub fn Processor.run_until(edit self, last: Cycle) -> Report {
   claim terminates
-  claim every budget in result.budgets { is_honest(budget) }
-  claim never_extends(result.all_budgets())
-  claim outermost_is_missed(result.all_budgets())
-  claim are_distinct(result.all_budgets())
+  claim has_run(old self, self, result, last)
 
-  // A run doesn't end early, or put off an instruction or a trap that's due.
-  claim result.state == @state
-  claim if @state is :running { result.cycle >= last and @has_nothing_due(last) }
-
-  // A processor that has stopped does nothing more.
-  claim if old @state is not :running { @state == old @state and @trace.steps.is_empty() }
-
-  // Time never goes back or passes `last`, so an input that `add_inputs` accepts is in the future.
-  claim old @core.now <= @core.now <= max(last, old @core.now)
-  claim @simulated == max(last, old @simulated else 0)
-  claim result.cycle
-    == if @state is :running { max(@simulated else 0, old @core.now) } else { @core.now }
-
-  // The report has just what the run's steps sent and closed, and the budgets that are left. The
-  // inputs that are gone are the ones that they received.
-  claim is_explained(old self, self, @trace, result.outputs, result.budgets)
-  claim result.address == @core.pc and result.executed == @core.executed
-  claim result.registers == @core.registers and result.offset == @core.offset
-  claim @budgets.is_snapshot(result.open_budgets, result.cycle, @core.pc)
-  claim has_advanced(old self, self, result.outputs, last)
-  claim if last < (old self).next_event() { result.outputs == old @outputs }
-
-  // Nothing that's kept for the next call can keep growing, whatever the firmware does.
-  claim @outputs.is_empty() and @ended.is_empty() and @budgets.stack.size <= 256
-  claim @code == old @code
-  claim every channel in 0..256 {
-    @inbox.unread(channel).size <= (old @inbox).unread(channel).size
-  }
-
-  @advance(last)
-  @take_report()
+  run_within(edit self, last, no_limit) catch _ { panic("no list is that long") }
 }
 
-// Does what `run_until` does, unless the report would hold more than `limit` outputs and ended
-// budgets. Then it stops short of the instruction or trap that would pass the limit. It isn't a
-// method, since a Processor's methods are open to the package's users.
-pub fn run_within(edit processor: Processor, last: Cycle, limit: Size) -> Report fails TooLarge {
+// The same, but it's refused if the report would hold more than `limit` outputs and ended budgets.
+// It isn't a method, since a Processor's methods are open to the package's users. As a call, it
+// would add a twentieth to the work of a short piece.
+pub inline fn run_within(edit processor: Processor, last: Cycle, limit: Size) -> Report
+    fails TooLarge {
   claim terminates
+  claim if succeeds { has_run(old processor, processor, result, last) }
 
   // It never holds more than the limit, even on its way to a refusal.
-  claim processor.held() <= max(limit, (old processor).held())
-  claim if succeeds {
-    result.outputs.size + result.budgets.size <= max(limit, (old processor).held())
-  }
+  spec most = max(limit, (old processor).held())
+  claim processor.held() <= most
+  claim if succeeds { result.outputs.size + result.budgets.size <= most }
 
   // It's only refused if one more step would take it past the limit.
   claim if fails refusal {
     refusal.limit == limit and is_at_limit(old processor, processor, limit, last)
   }
 
-  // Otherwise it does all that's due, and reports just that.
-  claim if succeeds {
-    (result.state is not :running or processor.has_nothing_due(last))
-      and result.state == processor.state
-      and (every budget in result.budgets { is_honest(budget) })
-      and is_explained(old processor, processor, processor.trace, result.outputs, result.budgets)
-      and processor.budgets.is_snapshot(result.open_budgets, result.cycle, processor.core.pc)
-  }
-
-  claim if succeeds {
-    never_extends(result.all_budgets())
-      and outermost_is_missed(result.all_budgets())
-      and are_distinct(result.all_budgets())
-  }
-
   processor.simulate(last, limit)
-  if processor.state is :running and processor.would_pass(limit, last) { fail TooLarge { limit } }
-  processor.simulated = max(last, processor.simulated else 0)
   processor.take_report()
 }
 
 fn Processor.take_report(edit self) -> Report {
+  claim is_well_budgeted(result)
+
   cycle = if @state is :running { max(@simulated else 0, @core.now) } else { @core.now }
   Report {
     outputs: @outputs.take(),
@@ -237,8 +190,7 @@ internal fn Processor.advance(edit self, last: Cycle) {
   claim has_advanced(old self, self, @outputs, last)
   claim @simulated == max(last, old @simulated else 0)
 
-  @simulate(last, no_limit)
-  @simulated = max(last, @simulated else 0)
+  @simulate(last, no_limit) catch _ { panic("no list is that long") }
 }
 
 // Returns the cycle on which it will next do anything, unless it's given an input before then.
@@ -250,11 +202,14 @@ internal fn Processor.next_event(self) -> Int {
   min(@finish_cycle(instruction), @budgets.deadline() else no_end)
 }
 
-// Stops short of any step that would leave more than `limit` outputs and ended budgets to report.
-fn Processor.simulate(edit self, last: Cycle, limit: Size) {
+// Does all that's due by the cycle `last`. It fails just before any step that would leave more than
+// `limit` outputs and ended budgets to report.
+fn Processor.simulate(edit self, last: Cycle, limit: Size) fails TooLarge {
   claim terminates
   claim old @core.now <= @core.now <= max(last, old @core.now)
-  claim if @state is :running { @has_nothing_due(last) or @is_about_to_pass(limit, last) }
+  claim if succeeds { @simulated == max(last, old @simulated else 0) }
+  claim if succeeds and @state is :running { @has_nothing_due(last) }
+  claim if fails refusal { refusal.limit == limit and @is_about_to_pass(limit, last) }
   claim @held() <= max(limit, (old self).held())
   claim if old @state is not :running { @state == old @state and @trace.steps.is_empty() }
   claim is_explained(old self, self, @trace, @outputs, @ended)
@@ -279,26 +234,25 @@ fn Processor.simulate(edit self, last: Cycle, limit: Size) {
     spec before = self
     prove is_explained(old self, self, @trace, @outputs, @ended)
     prove has_kept_to_time(old self, self, @outputs, last)
-
-    // No step adds more than a full stack of budgets, so there's seldom any need to look ahead.
-    if @held() > limit - budgets.max_open and @would_pass(limit, last) { break }
-    if not @step(last) { break }
+    if not @step(last, limit) { break }
     proof step_is_explained(old self, before, self)
     proof step_keeps_to_time(old self, before, self, last)
     @trace = proof_only(extended_trace(before, self))
   }
+
+  @simulated = max(last, @simulated else 0)
 }
 
 // Handles the instruction at which the inner loop stopped. Returns false if nothing more happens by
-// the cycle `last`.
-fn Processor.step(edit self, last: Cycle) -> Bool {
+// the cycle `last`, and fails if what happens next would pass the limit.
+fn Processor.step(edit self, last: Cycle, limit: Size) -> Bool fails TooLarge {
   proved require @state is :running
   proved require if @code.get(@core.pc) is some(next) and only_computes(next.op) {
     @core.now + next.op.cost > min(last, @budgets.deadline() else last)
   }
 
   // An instruction is trapped, or finishes, or is left for a later run.
-  claim if @code.get(old @core.pc) is some(next) {
+  claim if succeeds and @code.get(old @core.pc) is some(next) {
     due = (old self).finish_cycle(next)
     if (old @budgets).deadline() is some(deadline) and deadline < due and deadline <= last {
       has_trapped(old self, self, deadline)
@@ -316,21 +270,26 @@ fn Processor.step(edit self, last: Cycle) -> Bool {
       and has_read_slack(next, self)
   }
 
-  claim if result { is_one_step(old self, self) } else { identical(self, old self) }
+  claim if succeeds and result { is_one_step(old self, self) } else { identical(self, old self) }
 
-  claim if result { is_on_time(old self, self, last) }
-  claim @held() == (old self).held() + (old self).count_next_events(last)
+  claim if succeeds and result { is_on_time(old self, self, last) }
+  claim fails == (old self).is_about_to_pass(limit, last)
+  claim if fails refusal { refusal.limit == limit }
+  claim if succeeds {
+    @held() == (old self).held() + (old self).count_next_events(last)
+  }
 
   // It only stops for a reason that README.md gives.
-  claim if @code.get(old @core.pc) is some(next) {
-    if (old self).finish_cycle(next) <= min(last, (old @budgets).deadline() else last) {
-      @state == (old self).state_after(next)
+  claim fails
+    or if @code.get(old @core.pc) is some(next) {
+      if (old self).finish_cycle(next) <= min(last, (old @budgets).deadline() else last) {
+        @state == (old self).state_after(next)
+      } else {
+        @state is :running
+      }
     } else {
-      @state is :running
+      @state == :faulted(:outside_program)
     }
-  } else {
-    @state == :faulted(:outside_program)
-  }
 
   // Only a `recv` that finishes takes an input, and only the first on its channel.
   claim every channel in 0..256 {
@@ -375,13 +334,17 @@ fn Processor.step(edit self, last: Cycle) -> Bool {
 
   finish = @finish_cycle(instruction)
   if @budgets.deadline() is some(deadline) and finish > deadline and deadline <= last {
+    outermost = @budgets.outermost_expired(deadline)
+    if @held() + @budgets.stack.size - outermost > limit { fail TooLarge { limit } }
+
     // The instruction is abandoned. It has done nothing yet, so there's nothing to undo.
     @core.now = deadline
-    @core.pc = @budgets.expire(deadline, @core.pc, edit @ended)
+    @core.pc = @budgets.expire(outermost, deadline, @core.pc, edit @ended)
     return true
   }
 
   if finish > last { return false }
+  if @adds_to_report(instruction) and @held() >= limit { fail TooLarge { limit } }
 
   @core.now = finish
   @core.pc = @take_effect(instruction) catch fault {
@@ -396,25 +359,12 @@ fn Processor.step(edit self, last: Cycle) -> Bool {
 // Returns how many outputs and ended budgets it has for the next report.
 fn Processor.held(self) -> Int { @outputs.size + @ended.size }
 
-// Whether the next step would leave more than `limit` outputs and ended budgets for the report.
-fn Processor.would_pass(self, limit: Size, last: Cycle) -> Bool {
-  @held() + @count_next_events(last) > limit
-}
-
-// Returns how many outputs and ended budgets the next step will add, if it comes by `last`.
-fn Processor.count_next_events(self, last: Cycle) -> Int {
-  instruction = @code.get(@core.pc) else return 0
-  finish = @finish_cycle(instruction)
-  if @budgets.deadline() is some(deadline) and finish > deadline and deadline <= last {
-    kept = @budgets.stack.partition_point(budget => budget.deadline > deadline)
-    return @budgets.stack.size - kept
-  }
-
-  // An instruction that faults adds nothing.
+// Whether an instruction gives an output or ends a budget as it finishes. One that faults doesn't.
+fn Processor.adds_to_report(self, instruction: Instruction) -> Bool {
   match instruction.op {
-    :send if finish <= last and @core.value(instruction) < 256 => 1
-    :end if finish <= last and not @budgets.stack.is_empty() => 1
-    else => 0
+    :send => u8.of(@core.value(instruction)) is not none
+    :end => not @budgets.stack.is_empty()
+    else => false
   }
 }
 

@@ -44,9 +44,24 @@ spec fn Processor.has_nothing_due(self, last: Int) -> Bool {
     and not step.is_due_by(last)
 }
 
-// What it holds for the next report, and what its next step adds by `last`, come to over `limit`.
+// How many outputs and ended budgets its next step adds, if that comes by the cycle `last`.
+spec fn Processor.count_next_events(self, last: Int) -> Int {
+  step = @under_way() else return 0
+  if @budgets.deadline() is some(deadline) and deadline <= last and not step.is_due_by(deadline) {
+    return @budgets.stack.count(budget => budget.deadline == deadline)
+  }
+
+  Int(
+    step.is_due_by(last)
+      and step.instruction.op is :send | :end
+      and @state_after(step.instruction) is :running
+  )
+}
+
+// Its next step comes by `last`, and would leave more than `limit` events for the report.
 spec fn Processor.is_about_to_pass(self, limit: Size, last: Cycle) -> Bool {
-  @state is :running and @held() + @count_next_events(last) > limit
+  added = @count_next_events(last)
+  @state is :running and added > 0 and @held() + added > limit
 }
 
 // A run has led from one processor to the other, and its next step would take it past the limit.
@@ -54,6 +69,63 @@ pub spec fn is_at_limit(start: Processor, end: Processor, limit: Size, last: Cyc
   end.code == start.code
     and is_explained(start, end, end.trace, end.outputs, end.ended)
     and end.is_about_to_pass(limit, last)
+}
+
+// The rules for the budgets in any report, whether it's of a run, a piece or a network's machine.
+pub spec fn is_well_budgeted(report: Report) -> Bool {
+  opaque
+  never_extends(report.all_budgets())
+    and outermost_is_missed(report.all_budgets())
+    and are_distinct(report.all_budgets())
+    and report.open_budgets.size <= 256
+}
+
+// What a run up to the cycle `last` does to a processor, and what it reports.
+spec fn has_run(before: Processor, after: Processor, report: Report, last: Int) -> Bool {
+  has_covered(before, after, report, last)
+    and has_advanced(before, after, report.outputs, last)
+    and is_report_of(before, after, report)
+    and has_not_grown(before, after)
+    // A processor that has stopped, or has nothing due, does nothing.
+    and (before.state is :running or (after.state == before.state and after.trace.steps.is_empty()))
+    and (last >= before.next_event() or report.outputs == before.outputs)
+}
+
+// A run doesn't end early, or put off an instruction or a trap that's due. Time never goes back or
+// passes `last`, so an input that `add_inputs` accepts is in the future.
+spec fn has_covered(before: Processor, after: Processor, report: Report, last: Int) -> Bool {
+  before.core.now <= after.core.now <= max(last, before.core.now)
+    and after.simulated == max(last, before.simulated else 0)
+    and if after.state is :running {
+      report.cycle == max(after.simulated else 0, before.core.now) and after.has_nothing_due(last)
+    } else {
+      report.cycle == after.core.now
+    }
+}
+
+// The report has just what the run's steps sent and closed, and the budgets that are left. The
+// inputs that are gone are the ones that they received.
+spec fn is_report_of(before: Processor, after: Processor, report: Report) -> Bool {
+  is_explained(before, after, after.trace, report.outputs, report.budgets)
+    and after.budgets.is_snapshot(report.open_budgets, report.cycle, after.core.pc)
+    and is_well_budgeted(report)
+    and (every budget in report.budgets { is_honest(budget) })
+    and report.state == after.state
+    and report.address == after.core.pc
+    and report.executed == after.core.executed
+    and report.registers == after.core.registers
+    and report.offset == after.core.offset
+}
+
+// Nothing that's kept for the next call can keep growing, whatever the firmware does.
+spec fn has_not_grown(before: Processor, after: Processor) -> Bool {
+  after.outputs.is_empty()
+    and after.ended.is_empty()
+    and after.budgets.stack.size <= 256
+    and after.code == before.code
+    and every channel in 0..256 {
+      after.inbox.unread(channel).size <= before.inbox.unread(channel).size
+    }
 }
 
 // The trace leads from one processor to the other, and accounts for each input, output and budget.

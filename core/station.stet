@@ -4,8 +4,7 @@ import ./air { Air, Transmission }
 import ./clock { Cycle }
 import ./inbox { Inbox, Input, has_added, is_in_order, what_was_added }
 import ./instructions { BadProgram }
-import ./nesting { are_distinct, never_extends, outermost_is_missed }
-import ./processor { LateInput, Output, Processor, Report, is_end_of }
+import ./processor { LateInput, Output, Processor, Report, is_end_of, is_well_budgeted }
 import ./setup { Airtime, Frame, Machine, Radio, Slot }
 import ./timetable { Timetable, is_in_a_slot }
 
@@ -222,15 +221,6 @@ pub fn Station.count_silent(self, last: Cycle) -> Int {
   claim result == @silent_slots(last)
 
   if @timetable is some(timetable) { timetable.count_silent(last) } else { 0 }
-}
-
-// The rules for a report's budgets, which are the same as for a processor on its own.
-pub spec fn is_well_budgeted(report: Report) -> Bool {
-  opaque
-  never_extends(report.all_budgets())
-    and outermost_is_missed(report.all_budgets())
-    and are_distinct(report.all_budgets())
-    and report.open_budgets.size <= 256
 }
 
 // Ends a piece, in which the station has nothing left to do.
