@@ -251,76 +251,16 @@ fn Processor.step(edit self, last: Cycle, limit: Size) -> Bool fails TooLarge {
     @core.now + next.op.cost > min(last, @budgets.deadline() else last)
   }
 
-  // An instruction is trapped, or finishes, or is left for a later run.
-  claim if succeeds and @code.get(old @core.pc) is some(next) {
-    due = (old self).finish_cycle(next)
-    if (old @budgets).deadline() is some(deadline) and deadline < due and deadline <= last {
-      has_trapped(old self, self, deadline)
-    } else if due <= last {
-      // Work that fits is never interrupted.
-      @core.now == due and (@core.executed == old @core.executed + 1 or @state is :faulted(_))
-    } else {
-      identical(self, old self)
-    }
+  claim if succeeds { has_done_what_is_due(old self, self, last) }
+  claim if succeeds and result {
+    is_one_step(old self, self) and is_on_time(old self, self, last)
+  } else {
+    identical(self, old self)
   }
 
-  claim if @code.get(old @core.pc) is some(next) and @core.executed > old @core.executed {
-    has_opened(next, old self, self)
-      and has_polled(next, old self, self)
-      and has_read_slack(next, self)
-  }
-
-  claim if succeeds and result { is_one_step(old self, self) } else { identical(self, old self) }
-
-  claim if succeeds and result { is_on_time(old self, self, last) }
   claim fails == (old self).is_about_to_pass(limit, last)
   claim if fails refusal { refusal.limit == limit }
-  claim if succeeds {
-    @held() == (old self).held() + (old self).count_next_events(last)
-  }
-
-  // It only stops for a reason that README.md gives.
-  claim fails
-    or if @code.get(old @core.pc) is some(next) {
-      if (old self).finish_cycle(next) <= min(last, (old @budgets).deadline() else last) {
-        @state == (old self).state_after(next)
-      } else {
-        @state is :running
-      }
-    } else {
-      @state == :faulted(:outside_program)
-    }
-
-  // Only a `recv` that finishes takes an input, and only the first on its channel.
-  claim every channel in 0..256 {
-    if @code.get(old @core.pc) is some(next)
-        and next.op is :recv
-        and (old @core).value(next) == channel
-        and @core.executed > old @core.executed {
-      (old @inbox).unread(channel).size > 0
-        and @inbox.unread(channel) == (old @inbox).unread(channel)[1..]
-    } else {
-      @inbox.unread(channel) == (old @inbox).unread(channel)
-    }
-  }
-
-  // Apart from a trap, only an `end` closes a budget, and only `budget` or `deadline` opens one.
-  claim if @code.get(old @core.pc) is some(next) and @core.executed > old @core.executed {
-    has_closed(next, old self, self)
-  }
-
-  claim if @state is :faulted(_) {
-    @budgets.stack == old @budgets.stack and @ended == old @ended
-  }
-
-  // No instruction or trap changes a budget that stays open.
-  claim every depth in 0..min(@budgets.stack.size, old @budgets.stack.size) {
-    @budgets.stack[depth] == (old @budgets.stack)[depth]
-  }
-
-  // Whatever is sent is stamped with the current cycle, which no open deadline is before.
-  claim @outputs == old @outputs
-    or (@outputs.size == old @outputs.size + 1 and @outputs[old @outputs.size].at == @core.now)
+  claim fails or @held() == (old self).held() + (old self).count_next_events(last)
 
   // Nothing finishes or is sent inside a budget that had no time when it opened.
   claim if any budget in old @budgets.stack { budget.wanted <= budget.opened } {

@@ -17,6 +17,34 @@ spec fn is_honest(budget: Budget) -> Bool {
   }
 }
 
+// The instruction that's under way is trapped, or finishes, or is left for a later run.
+spec fn has_done_what_is_due(before: Processor, after: Processor, last: Int) -> Bool {
+  next = before.code.get(before.core.pc) else return after.state == :faulted(:outside_program)
+  due = before.finish_cycle(next)
+  if before.budgets.deadline() is some(deadline) and deadline < due and deadline <= last {
+    return has_trapped(before, after, deadline)
+  }
+
+  if due > last { return identical(after, before) }
+
+  // Work that fits is never interrupted, and only stops it for a reason that README.md gives.
+  after.core.now == due
+    and after.state == before.state_after(next)
+    and (after.state is :faulted(_) or has_taken_effect(next, before, after))
+}
+
+// What an instruction does that the trace doesn't record. It changes no budget that stays open.
+spec fn has_taken_effect(instruction: Instruction, before: Processor, after: Processor) -> Bool {
+  after.core.executed == before.core.executed + 1
+    and has_opened(instruction, before, after)
+    and has_closed(instruction, before, after)
+    and has_polled(instruction, before, after)
+    and has_read_slack(instruction, after)
+    and every depth in 0..min(before.budgets.stack.size, after.budgets.stack.size) {
+      after.budgets.stack[depth] == before.budgets.stack[depth]
+    }
+}
+
 // The outermost budget that has run out is handled on that cycle, the ones inside it are
 // discarded, and the instruction that was under way has done nothing.
 spec fn has_trapped(before: Processor, after: Processor, deadline: Int) -> Bool {
@@ -29,6 +57,7 @@ spec fn has_trapped(before: Processor, after: Processor, deadline: Int) -> Bool 
     and before.ended.is_prefix_of(after.ended)
     and before.budgets.is_expiry(kept, after.ended[before.ended.size..], deadline, before.core.pc)
     and after.core.now == deadline
+    and after.core.executed == before.core.executed
     and after.core.pc == before.budgets.stack[kept].handler
     and after.core.offset == before.core.offset
     and after.core.registers == before.core.registers
