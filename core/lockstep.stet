@@ -36,11 +36,7 @@ pub type Lockstep {
 
 pub fn Lockstep.new(take stations: List<Station>, airtime: Airtime) -> Lockstep {
   proved require every i, station in stations {
-    station.role.index == i
-      and station.role.radio.airtime == airtime
-      and station.simulated() == -1
-      and station.outputs().is_empty()
-      and station.heard.is_empty()
+    station.role.index == i and station.role.radio.airtime == airtime and station.is_fresh()
   }
 
   claim identical(result.stations, old stations) and result.tally.log.is_empty()

@@ -13,7 +13,7 @@ import ./instructions
 import ./lockstep { Lockstep, are_the_same, has_only_heard }
 import ./processor { LateInput, Output, Report, is_well_budgeted }
 import ./setup { BadNetwork, Machine, Radio }
-import ./station { Role, Station }
+import ./station { Station, role_of }
 import ./tally { Message, Totals, adds_up }
 
 // What happened in one call of `run_until`.

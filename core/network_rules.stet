@@ -55,11 +55,7 @@ spec fn has_reported_piece(before: Station, after: Station, report: Report, last
 // Each station is the machine that was given in its place, and has done nothing yet.
 spec fn are_fresh(stations: [Station], machines: [Machine], radio: Radio, start: Int) -> Bool {
   stations.size <= machines.size and every index, station in stations {
-    Machine { slot, listens, .. } = machines[index]
-    station.role == Role { index, radio, start, slot, listens }
-      and station.simulated() == -1
-      and station.outputs().is_empty()
-      and station.heard.is_empty()
+    station.role == role_of(index, machines[index], radio, start) and station.is_fresh()
   }
 }
 

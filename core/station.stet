@@ -14,6 +14,10 @@ const max_unread = 16
 // What a machine was given when the network was set up.
 pub spec data Role { index: Int, radio: Radio, start: Int, slot: Slot?, listens: Bool }
 
+pub spec fn role_of(index: Int, machine: Machine, radio: Radio, start: Int) -> Role {
+  Role { index, radio, start, slot: machine.slot, listens: machine.listens }
+}
+
 pub type Station {
   index: Size,
   channel: u8,
@@ -33,15 +37,7 @@ pub type Station {
   claim @role.index == @index and @role.radio.channel == @channel and @role.listens == @listens
   claim @next_event == @processor.next_event() and @next_event > @simulated()
   claim every output in @outputs() { output.at <= @simulated() }
-  claim if @timetable is some(timetable) {
-    @role.slot == timetable.slot()
-      and timetable.frame == @role.radio.frame
-      and timetable.start == @role.start
-      and timetable.stamps == stamps_of(@outputs(), @channel)
-      and every stamp in timetable.stamps { stamp <= @simulated() }
-  } else {
-    @role.slot is none
-  }
+  claim is_timetable_of(@timetable, @role, @outputs())
 
   // Firmware only reads what it has heard, which is never two messages on one cycle.
   claim is_end_of(@unread(), @heard) and @unread().size <= 16
@@ -55,6 +51,20 @@ pub spec fn Station.unread(self) -> [Input] { @processor.inbox.unread(@channel) 
 
 // All its outputs since the start.
 pub spec fn Station.outputs(self) -> [Output] { @reported + @processor.outputs }
+
+// It has done nothing yet.
+pub spec fn Station.is_fresh(self) -> Bool {
+  @simulated() == -1 and @outputs().is_empty() and @heard.is_empty()
+}
+
+// A machine has a timetable if it was given a slot, and that has noted each of its radio sends.
+spec fn is_timetable_of(timetable: Timetable?, role: Role, outputs: [Output]) -> Bool {
+  kept = timetable else return role.slot is none
+  role.slot == kept.slot()
+    and kept.frame == role.radio.frame
+    and kept.start == role.start
+    and kept.stamps == stamps_of(outputs, role.radio.channel)
+}
 
 spec fn stamps_of(outputs: [Output], channel: u8) -> [Cycle] {
   outputs.filter(output => output.channel == channel).map(output => output.at)
@@ -89,10 +99,7 @@ pub fn Station.new(index: Size, machine: Machine, radio: Radio, start: Cycle) ->
   proved require every input in machine.inputs { input.channel != radio.channel }
   claim succeeds == (instructions.decode(machine.program) succeeds)
   claim if succeeds {
-    result.role == Role { index, radio, start, slot: machine.slot, listens: machine.listens }
-      and result.simulated() == -1
-      and result.outputs().is_empty()
-      and result.heard.is_empty()
+    result.role == role_of(index, machine, radio, start) and result.is_fresh()
   }
 
   loaded = Processor.new(machine.program, machine.inputs, start)
@@ -108,7 +115,7 @@ pub fn Station.new(index: Size, machine: Machine, radio: Radio, start: Cycle) ->
     } else {
       none
     },
-    role: proof_only(Role { index, radio, start, slot: machine.slot, listens: machine.listens }),
+    role: proof_only(role_of(index, machine, radio, start)),
   }
 }
 
@@ -153,17 +160,7 @@ pub fn Station.advance(edit self, last: Cycle, edit air: Air) {
   for i, output in new {
     invariant are_on(air, before + new[..i], @index, @channel)
     invariant has_only_gained(old air, air, @index, old @next_event, last)
-    invariant if @timetable is some(timetable) {
-      @role.slot == timetable.slot()
-        and timetable.frame == @role.radio.frame
-        and timetable.start == @role.start
-        and timetable.stamps == stamps_of(before + new[..i], @channel)
-        and every stamp in timetable.stamps {
-          stamp <= (old self).simulated() or (i > 0 and stamp <= new[i - 1].at)
-        }
-    } else {
-      @role.slot is none
-    }
+    invariant is_timetable_of(@timetable, @role, before + new[..i])
 
     prove before + new[..i + 1] == before + new[..i] + [output]
     if output.channel != @channel { continue }
