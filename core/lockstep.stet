@@ -31,7 +31,7 @@ pub type Lockstep {
   claim is_logged(@air, @tally.log)
   claim every message in @tally.log {
     message.sender < @stations.size
-      and message.is_in_slot == @stations[message.sender].role.has_room(message.at)
+      and message.is_in_slot == @stations[message.sender].role.is_in_slot(message.at)
   }
 
 pub fn Lockstep.new(take stations: List<Station>, airtime: Airtime) -> Lockstep {
@@ -196,9 +196,9 @@ fn broadcast(
       }
     }
 
-    if index != message.sender and stations[index].hear(message.at + airtime, message.value) {
-      message.lost_by.push(index)
-    }
+    if index == message.sender { continue }
+    reception = stations[index].offer(message.at + airtime, message.value)
+    if reception is :lost { message.lost_by.push(index) }
   }
 }
 

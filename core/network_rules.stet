@@ -29,7 +29,7 @@ spec fn Network.logs_truly(self) -> Bool {
   every message in @log() {
     message.is_in_slot
         == (@lockstep.stations.get(message.sender) is some(sender)
-          and sender.role.has_room(message.at))
+          and sender.role.is_in_slot(message.at))
       and message.has_collided == @has_a_send_near(message.transmission())
   }
 }

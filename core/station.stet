@@ -170,15 +170,22 @@ pub fn Station.advance(edit self, last: Cycle, edit air: Air) {
   }
 }
 
-// Gives it a message that arrives on the cycle `at`, and returns true if it's too full to keep it.
-pub fn Station.hear(edit self, at: Cycle, value: u32) -> Bool {
+// What became of a message that reached a listener.
+pub type Reception =
+  | heard
+  | lost     // The listener was too full to keep it.
+  | ignored  // The listener had stopped.
+
+// Offers it a message that arrives on the cycle `at`.
+pub fn Station.offer(edit self, at: Cycle, value: u32) -> Reception {
   // It has done all that's due before that cycle, and nothing since.
   proved require @simulated() < at <= @next_event
   proved require every input in @heard { input.at < at }
 
   spec is_running = old @processor.state is :running
-  claim result == (is_running and (old self).unread().size == 16)
-  claim if is_running and not result {
+  claim (result is :ignored) == not is_running
+  claim (result is :lost) == (is_running and (old self).unread().size == 16)
+  claim if result is :heard {
     @heard == old @heard + [Input { at, channel: @role.radio.channel, value }]
       and @unread() == (old self).unread() + [Input { at, channel: @role.radio.channel, value }]
   } else {
@@ -188,25 +195,25 @@ pub fn Station.hear(edit self, at: Cycle, value: u32) -> Bool {
   claim @role == old @role and @reported == old @reported and @next_event >= at
   claim @processor.outputs == old @processor.outputs and @simulated() == (old self).simulated()
 
-  if @processor.state is not :running { return false }
-  if @processor.inbox.count_unread(@channel) == max_unread { return true }
+  if @processor.state is not :running { return :ignored }
+  if @processor.inbox.count_unread(@channel) == max_unread { return :lost }
 
   input = Input { at, channel: @channel, value }
   @processor.add_inputs([input]) catch _ { panic("no listener runs past a message's arrival") }
   proof what_was_added(old @processor.inbox, @processor.inbox, [input], @channel)
   @next_event = @processor.next_event()
   @heard = proof_only(@heard + [input])
-  false
+  :heard
 }
 
-pub spec fn Role.has_room(self, stamp: Int) -> Bool {
+pub spec fn Role.is_in_slot(self, stamp: Int) -> Bool {
   @slot is some(slot) and is_in_a_slot(slot, @radio.frame, stamp, @radio.airtime)
 }
 
 pub fn Station.is_in_slot(self, stamp: Cycle, airtime: Airtime) -> Bool {
-  claim if airtime == @role.radio.airtime { result == @role.has_room(stamp) }
+  claim if airtime == @role.radio.airtime { result == @role.is_in_slot(stamp) }
 
-  @timetable is some(timetable) and timetable.has_room(stamp, airtime)
+  @timetable is some(timetable) and timetable.is_in_slot(stamp, airtime)
 }
 
 pub spec fn Station.silent_slots(self, last: Int) -> Int {

@@ -9,17 +9,17 @@ pub type Timetable {
   pub readonly first: u32,
   pub readonly length: u32,
 
-  // No message has started in this slot or a later one, and `skipped` of the earlier ones were
-  // silent. So a silent slot takes no work as it passes.
+  // No message has started in this slot or a later one, and `earlier_silent` of those before it
+  // were silent. So a silent slot takes no work as it passes.
   first_unused: Int,
-  skipped: Int = 0,
+  earlier_silent: Int = 0,
 
   // The starting cycle, and the stamp of every message since.
   pub readonly start: ProofOnly<Cycle>,
   pub readonly stamps: ProofOnly<List<Cycle>> = proof_only([]),
 } where length > 0 and Int(first) + length <= frame
-  claim 0 <= @skipped <= @first_unused <= max_slots
-  claim @skipped == range_list(0, @first_unused).count(number => @is_unused(number))
+  claim 0 <= @earlier_silent <= @first_unused <= max_slots
+  claim @earlier_silent == range_list(0, @first_unused).count(number => @is_unused(number))
   claim every number: Int { number < @first_unused or @is_unused(number) }
   claim every number in 0..@first_unused { not @is_unused(number) or @has_passed(number) }
 
@@ -77,13 +77,14 @@ pub fn Timetable.new(frame: Frame, slot: Slot, start: Cycle) -> Timetable {
 }
 
 // Whether all of a message's time on the air lies within one slot.
-pub fn Timetable.has_room(self, stamp: Cycle, airtime: Airtime) -> Bool {
+pub fn Timetable.is_in_slot(self, stamp: Cycle, airtime: Airtime) -> Bool {
   claim result == is_in_a_slot(@slot(), @frame, stamp, airtime)
   claim result == @is_within(stamp / @frame, stamp, airtime)
 
-  offset = stamp % @frame - @first
-  prove (0 <= offset and offset + airtime <= @length) == @is_within(stamp / @frame, stamp, airtime)
-  0 <= offset and offset + airtime <= @length
+  into_slot = stamp % @frame - @first
+  fits = 0 <= into_slot and into_slot + airtime <= @length
+  prove fits == @is_within(stamp / @frame, stamp, airtime)
+  fits
 }
 
 // Notes that a message has started.
@@ -94,8 +95,8 @@ pub fn Timetable.note_message(edit self, stamp: Cycle) {
   number = stamp / @frame
   prove every other: Int { not @is_within(other, stamp, 1) or other == number }
 
-  if @has_room(stamp, airtime: 1) and number >= @first_unused {
-    @skipped += number - @first_unused
+  if @is_in_slot(stamp, airtime: 1) and number >= @first_unused {
+    @earlier_silent += number - @first_unused
     @first_unused = number + 1
   }
 
@@ -117,7 +118,7 @@ pub fn Timetable.count_silent(self, last: Cycle) -> Int {
     max_slots,
   )
 
-  @skipped + max(ended - @first_unused, 0)
+  @earlier_silent + max(ended - @first_unused, 0)
 }
 
 // The new test agrees with the old one below `from`, and from there only holds until `to`.
