@@ -8,6 +8,10 @@
 // limit leaves room to add any wait or budget to it.
 pub type Cycle = Int where 0 <= it <= 1 << 62
 
+// The last cycle that's been simulated. At first that's `nothing_yet`, which is before any cycle.
+pub type Simulated = Int where nothing_yet <= it <= 1 << 62
+pub const nothing_yet = -1
+
 // A cycle that's been worked out, and so may be a little past the last one that can be simulated.
 pub type Upcoming = Int where 0 <= it <= (1 << 62) + lap
 

@@ -4,7 +4,7 @@
 part lockstep_rules
 
 import ./air { Air, Transmission }
-import ./clock { Cycle }
+import ./clock { Cycle, Simulated, nothing_yet }
 import ./inbox { Input, has_added }
 import ./processor { LateInput, Report, is_well_budgeted, no_end }
 import ./setup { Airtime }
@@ -17,17 +17,18 @@ pub type Lockstep {
   pub readonly air: Air,
   pub readonly tally: Tally,
 
-  // The last cycle of the latest piece, or -1 before the first.
-  pub readonly goal: Int = -1,
+  // The last cycle that will have been simulated once the latest piece has ended.
+  pub readonly piece_end: Simulated = nothing_yet,
 
   // Every machine has done all that's due by this cycle, and no listener has gone past it.
-  pub readonly done: ProofOnly<Int> = proof_only(-1),
+  pub readonly done: ProofOnly<Simulated> = proof_only(nothing_yet),
 }
-  claim -1 <= @done <= @goal <= 1 << 62
+  claim @done <= @piece_end
   claim @tally.totals.size == @stations.size and are_listeners(@listeners, @stations)
-  claim every i, station in @stations { is_in_step(station, i, @air, @done, @goal) }
+  claim every i, station in @stations { is_in_step(station, i, @air, @done, @piece_end) }
   claim every station in @stations { has_only_heard(station, @tally.log) }
-  claim is_up_to_date(@air, @done, @goal) and every it in @air.sent { it.sender < @stations.size }
+  claim is_up_to_date(@air, @done, @piece_end)
+    and every it in @air.sent { it.sender < @stations.size }
   claim is_logged(@air, @tally.log)
   claim every message in @tally.log {
     message.sender < @stations.size
@@ -50,15 +51,15 @@ pub fn Lockstep.new(take stations: List<Station>, airtime: Airtime) -> Lockstep 
 }
 
 pub fn Lockstep.add_inputs(edit self, index: Size, inputs: [Input]) fails LateInput {
-  proved require index < @stations.size and @stations[index].simulated() == @goal
+  proved require index < @stations.size and @stations[index].simulated() == @piece_end
   proved require every input in inputs { input.channel != @stations[index].role.radio.channel }
-  claim fails == any input in inputs { input.at <= @goal }
+  claim fails == any input in inputs { input.at <= @piece_end }
   claim are_the_same(old @stations, @stations)
   claim every i, station in old @stations {
     if succeeds and i == index {
       has_added(station.processor.inbox, @stations[i].processor.inbox, inputs)
         and @stations[i].processor.outputs == station.processor.outputs
-        and @stations[i].simulated() == @goal
+        and @stations[i].simulated() == @piece_end
     } else {
       identical(@stations[i], station)
     }
@@ -70,17 +71,17 @@ pub fn Lockstep.add_inputs(edit self, index: Size, inputs: [Input]) fails LateIn
 // Nothing on the air can affect a machine that doesn't listen, so those run through the whole piece
 // at its start.
 pub fn Lockstep.start_piece(edit self, last: Cycle) {
-  proved require last >= @goal
+  proved require last >= @piece_end
   claim terminates
-  claim @goal == last
+  claim @piece_end == last
     and are_the_same(old @stations, @stations)
     and @air.airtime == old @air.airtime
 
-  @goal = last
+  @piece_end = last
   for index in 0..@stations.size {
     invariant are_the_same(old @stations, @stations) and has_only_grown(old @air, @air, @done)
     invariant every i, station in @stations {
-      is_in_step(station, i, @air, @done, if i < index { last } else { old @goal })
+      is_in_step(station, i, @air, @done, if i < index { last } else { old @piece_end })
         and station.heard == (old @stations)[i].heard
     }
 
@@ -110,7 +111,7 @@ pub fn Lockstep.earliest_possible_stamp(self) -> Int {
 // Runs the listeners up to and including the cycle `last`, by which no message can arrive.
 pub fn Lockstep.advance_listeners(edit self, last: Cycle) {
   spec first = last + 1 - (old @air).airtime
-  proved require @done <= last <= @goal and @has_nothing_before(first)
+  proved require @done <= last <= @piece_end and @has_nothing_before(first)
   claim terminates
   claim @done == last
     and are_the_same(old @stations, @stations)
@@ -130,7 +131,7 @@ pub fn Lockstep.advance_listeners(edit self, last: Cycle) {
         and if station.role.listens {
           station.simulated() <= last
         } else {
-          station.simulated() == @goal
+          station.simulated() == @piece_end
         }
     }
 
@@ -147,7 +148,7 @@ pub fn Lockstep.advance_listeners(edit self, last: Cycle) {
 pub fn Lockstep.deliver_first(edit self) -> Message {
   proved require @air.first_stamp() is some(stamp)
     and stamp + @air.airtime == @done + 1
-    and @done < @goal
+    and @done < @piece_end
   claim terminates
   claim result.at + @air.airtime == @done + 1
   claim @tally.log == old @tally.log + [result] and @air.size() == (old @air).size() - 1
@@ -204,11 +205,11 @@ fn broadcast(
 
 // Ends the piece for every machine.
 pub fn Lockstep.end_piece(edit self) -> List<Report> {
-  proved require @done == @goal >= 0
+  proved require @done == @piece_end > nothing_yet
   claim terminates
   claim @stations.size == old @stations.size and result.size == @stations.size
   claim every i, station in @stations {
-    has_reported((old @stations)[i], station, result[i], @goal)
+    has_reported((old @stations)[i], station, result[i], @piece_end)
   }
 
   var reports = List<Report>()
@@ -216,13 +217,13 @@ pub fn Lockstep.end_piece(edit self) -> List<Report> {
     invariant @stations.size == old @stations.size and reports.size == index
     invariant every i, station in @stations {
       if i < index {
-        has_reported((old @stations)[i], station, reports[i], @goal)
+        has_reported((old @stations)[i], station, reports[i], @piece_end)
       } else {
         identical(station, (old @stations)[i])
       }
     }
 
-    reports.push(@stations[index].report(@goal))
+    reports.push(@stations[index].report(@piece_end))
   }
 
   reports

@@ -8,21 +8,21 @@ spec fn are_listeners(listeners: [Size], stations: [Station]) -> Bool {
   }
 }
 
-spec fn is_in_step(station: Station, index: Int, air: Air, done: Int, goal: Int) -> Bool {
+spec fn is_in_step(station: Station, index: Int, air: Air, done: Int, piece_end: Int) -> Bool {
   station.role.index == index
     and station.role.radio.airtime == air.airtime
     and station.agrees_with(air)
     and if station.role.listens {
       station.simulated() <= done < station.next_event
     } else {
-      station.simulated() == goal
+      station.simulated() == piece_end
     }
 }
 
 // The messages that have left are those that were due to by `done`, and perhaps some that are due
 // to on the next cycle.
-spec fn is_up_to_date(air: Air, done: Int, goal: Int) -> Bool {
-  (if air.latest is some(latest) { latest.at + air.airtime <= min(done + 1, goal) })
+spec fn is_up_to_date(air: Air, done: Int, piece_end: Int) -> Bool {
+  (if air.latest is some(latest) { latest.at + air.airtime <= min(done + 1, piece_end) })
     and every it in air.sent { air.has_left(it) or it.at + air.airtime > done }
 }
 

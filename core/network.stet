@@ -7,7 +7,7 @@
 part network_rules
 
 import ./air { Transmission }
-import ./clock { Cycle }
+import ./clock { Cycle, nothing_yet }
 import ./inbox { Input, has_added }
 import ./instructions
 import ./lockstep { Lockstep, are_the_same, has_only_heard }
@@ -40,10 +40,10 @@ BadInputs is Shown {
 }
 
 pub type Network { radio: Radio, lockstep: Lockstep }
-  claim @lockstep.done == @lockstep.goal and @lockstep.air.airtime == @radio.airtime
+  claim @lockstep.done == @lockstep.piece_end and @lockstep.air.airtime == @radio.airtime
   claim every station in @lockstep.stations {
     station.role.radio == @radio
-      and station.simulated() == @lockstep.goal
+      and station.simulated() == @lockstep.piece_end
       and station.processor.outputs.is_empty()
   }
 
@@ -56,7 +56,7 @@ pub fn Network.new(radio: Radio, machines: [Machine], start: Cycle = 0) -> Netwo
   claim if fails reason { reason.is_true_of(radio, machines) }
   claim if succeeds {
     result.radio == radio
-      and result.simulated() == -1
+      and result.simulated() == nothing_yet
       and result.log().is_empty()
       and are_fresh(result.lockstep.stations, machines, radio, start)
       and result.lockstep.stations.size == machines.size
@@ -129,11 +129,14 @@ pub fn Network.run_until(edit self, last: Cycle) -> NetworkReport {
     station.unread().size <= 16 and station.processor.outputs.is_empty()
   }
 
-  goal = max(last, @lockstep.goal)
-  messages = run_rounds(edit @lockstep, goal)
+  piece_end = max(last, @lockstep.piece_end)
+  messages = run_rounds(edit @lockstep, piece_end)
   machines = @lockstep.end_piece()
   totals = List.filled_by(machines.size, i => {
-    Totals { ..@lockstep.tally.totals[i], silent_slots: @lockstep.stations[i].count_silent(goal) }
+    Totals {
+      ..@lockstep.tally.totals[i],
+      silent_slots: @lockstep.stations[i].count_silent(piece_end),
+    }
   })
 
   proof sends_are_on_the_air(self)
@@ -144,9 +147,9 @@ pub fn Network.run_until(edit self, last: Cycle) -> NetworkReport {
 // Runs every machine up to and including the cycle `last`, and returns the messages that left the
 // air.
 fn run_rounds(edit lockstep: Lockstep, last: Cycle) -> List<Message> {
-  proved require last >= lockstep.goal
+  proved require last >= lockstep.piece_end
   claim terminates
-  claim lockstep.done == last and lockstep.goal == last
+  claim lockstep.done == last and lockstep.piece_end == last
   claim lockstep.air.airtime == old lockstep.air.airtime
   claim lockstep.tally.log == old lockstep.tally.log + result
   claim leave_between(result, lockstep.air.airtime, old lockstep.done, last)

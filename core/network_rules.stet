@@ -2,8 +2,8 @@
 
 part of network
 
-// The last cycle that's been simulated, or -1.
-spec fn Network.simulated(self) -> Int { @lockstep.goal }
+// Between calls, every machine has been simulated to the end of the latest piece.
+spec fn Network.simulated(self) -> Int { @lockstep.piece_end }
 
 // The messages in all its reports so far.
 spec fn Network.log(self) -> [Message] { @lockstep.tally.log }

@@ -3,7 +3,7 @@
 part processor_rules
 
 import ./budgets { Budget, Budgets, Opening }
-import ./clock { Cycle, Offset, Upcoming }
+import ./clock { Cycle, Offset, Simulated, Upcoming, nothing_yet }
 import ./datapath { Datapath, Fault, only_computes }
 import ./inbox { Inbox, Input, has_added, what_was_added }
 import ./instructions { BadProgram, Instruction, max_instructions, register_count }
@@ -75,7 +75,7 @@ pub type Processor {
   internal readonly inbox: Inbox,
   budgets: Budgets = Budgets.new(),
   internal readonly state: State = :running,
-  internal readonly simulated: Cycle? = none,
+  internal readonly simulated: Simulated = nothing_yet,
 
   // These are kept for the next report.
   internal readonly outputs: List<Output> = [],
@@ -103,7 +103,7 @@ pub fn Processor.new(program: [u8], inputs: [Input], start: Cycle = 0) -> Proces
       and result.core.offset == 0
       and result.core.pc == 0
       and result.core.executed == 0
-      and result.simulated is none
+      and result.simulated == nothing_yet
       and result.outputs.is_empty()
       and result.ended.is_empty()
       and result.budgets.stack.is_empty()
@@ -119,7 +119,7 @@ pub fn Processor.new(program: [u8], inputs: [Input], start: Cycle = 0) -> Proces
 // Adds inputs, in any order, for cycles that haven't been simulated yet. If one is too late, none
 // of them is added.
 pub fn Processor.add_inputs(edit self, inputs: [Input]) fails LateInput {
-  claim fails == (@simulated is some(simulated) and any input in inputs { input.at <= simulated })
+  claim fails == any input in inputs { input.at <= @simulated }
   claim if succeeds { has_added(old @inbox, @inbox, inputs) } else { identical(self, old self) }
   claim identical(self, Processor { ..old self, inbox: @inbox })
 
@@ -127,8 +127,9 @@ pub fn Processor.add_inputs(edit self, inputs: [Input]) fails LateInput {
   claim @next_event() >= (old self).next_event()
     or any input in inputs { input.at <= @next_event() }
 
-  if @simulated is some(simulated) and inputs.first_where(it => it.at <= simulated) is some(input) {
-    fail LateInput { input, simulated }
+  // Nothing is late before the first run, so a long timetable needn't be searched.
+  if @simulated != nothing_yet and inputs.first_where(it => it.at <= @simulated) is some(input) {
+    fail LateInput { input, simulated: @simulated }
   }
 
   @inbox.add(inputs)
@@ -171,7 +172,7 @@ pub inline fn run_within(edit processor: Processor, last: Cycle, limit: Size) ->
 fn Processor.take_report(edit self) -> Report {
   claim is_well_budgeted(result)
 
-  cycle = if @state is :running { max(@simulated else 0, @core.now) } else { @core.now }
+  cycle = if @state is :running { max(@simulated, @core.now) } else { @core.now }
   Report {
     outputs: @outputs.take(),
     budgets: @ended.take(),
@@ -188,7 +189,7 @@ fn Processor.take_report(edit self) -> Report {
 // Does what `run_until` does, but keeps what happened for the next report.
 internal fn Processor.advance(edit self, last: Cycle) {
   claim has_advanced(old self, self, @outputs, last)
-  claim @simulated == max(last, old @simulated else 0)
+  claim @simulated == max(last, old @simulated)
 
   @simulate(last, no_limit) catch _ { panic("no list is that long") }
 }
@@ -207,7 +208,7 @@ internal fn Processor.next_event(self) -> Int {
 fn Processor.simulate(edit self, last: Cycle, limit: Size) fails TooLarge {
   claim terminates
   claim old @core.now <= @core.now <= max(last, old @core.now)
-  claim if succeeds { @simulated == max(last, old @simulated else 0) }
+  claim if succeeds { @simulated == max(last, old @simulated) }
   claim if succeeds and @state is :running { @has_nothing_due(last) }
   claim if fails refusal { refusal.limit == limit and @is_about_to_pass(limit, last) }
   claim @held() <= max(limit, (old self).held())
@@ -240,7 +241,7 @@ fn Processor.simulate(edit self, last: Cycle, limit: Size) fails TooLarge {
     @trace = proof_only(extended_trace(before, self))
   }
 
-  @simulated = max(last, @simulated else 0)
+  @simulated = max(last, @simulated)
 }
 
 // Handles the instruction at which the inner loop stopped. Returns false if nothing more happens by

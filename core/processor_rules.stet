@@ -124,9 +124,9 @@ spec fn has_run(before: Processor, after: Processor, report: Report, last: Int) 
 // passes `last`, so an input that `add_inputs` accepts is in the future.
 spec fn has_covered(before: Processor, after: Processor, report: Report, last: Int) -> Bool {
   before.core.now <= after.core.now <= max(last, before.core.now)
-    and after.simulated == max(last, before.simulated else 0)
+    and after.simulated == max(last, before.simulated)
     and if after.state is :running {
-      report.cycle == max(after.simulated else 0, before.core.now) and after.has_nothing_due(last)
+      report.cycle == max(after.simulated, before.core.now) and after.has_nothing_due(last)
     } else {
       report.cycle == after.core.now
     }

@@ -1,7 +1,7 @@
 // One machine as it runs on a network.
 
 import ./air { Air, Transmission }
-import ./clock { Cycle }
+import ./clock { Cycle, nothing_yet }
 import ./inbox { Inbox, Input, has_added, is_in_order, what_was_added }
 import ./instructions { BadProgram }
 import ./processor { LateInput, Output, Processor, Report, is_end_of, is_well_budgeted }
@@ -45,7 +45,7 @@ pub type Station {
     every j in 0..i { @heard[j].at < @heard[i].at }
   }
 
-pub spec fn Station.simulated(self) -> Int { @processor.simulated else -1 }
+pub spec fn Station.simulated(self) -> Int { @processor.simulated }
 
 pub spec fn Station.unread(self) -> [Input] { @processor.inbox.unread(@channel) }
 
@@ -54,7 +54,7 @@ pub spec fn Station.outputs(self) -> [Output] { @reported + @processor.outputs }
 
 // It has done nothing yet.
 pub spec fn Station.is_fresh(self) -> Bool {
-  @simulated() == -1 and @outputs().is_empty() and @heard.is_empty()
+  @simulated() == nothing_yet and @outputs().is_empty() and @heard.is_empty()
 }
 
 // A machine has a timetable if it was given a slot, and that has noted each of its radio sends.
