@@ -132,21 +132,22 @@ inline fn Datapath.execute(edit self, instruction: Instruction) -> Size? fails F
 
   left = @left(instruction)
   value = @value(instruction)
-  rd = instruction.result
+
+  // Reading `instruction.result` up here too would slow the instructions that have no use for it.
   match instruction.op {
-    :set => @registers[rd] = value
-    :add => @registers[rd] = left +% value
-    :sub => @registers[rd] = left -% value
-    :mul => @registers[rd] = left *% value
-    :div => @registers[rd] = left / divisor(value)
-    :rem => @registers[rd] = left % divisor(value)
-    :bit_and => @registers[rd] = left & value
-    :bit_or => @registers[rd] = left | value
-    :xor => @registers[rd] = left ^ value
-    :shl => @registers[rd] = if value < 32 { left <<% value } else { 0 }
-    :shr => @registers[rd] = if value < 32 { left >> value } else { 0 }
-    :load => @registers[rd] = @memory.load_le32(address(value, width: 4))
-    :loadb => @registers[rd] = @memory[address(value, width: 1)]
+    :set => @registers[instruction.result] = value
+    :add => @registers[instruction.result] = left +% value
+    :sub => @registers[instruction.result] = left -% value
+    :mul => @registers[instruction.result] = left *% value
+    :div => @registers[instruction.result] = left / divisor(value)
+    :rem => @registers[instruction.result] = left % divisor(value)
+    :bit_and => @registers[instruction.result] = left & value
+    :bit_or => @registers[instruction.result] = left | value
+    :xor => @registers[instruction.result] = left ^ value
+    :shl => @registers[instruction.result] = if value < 32 { left <<% value } else { 0 }
+    :shr => @registers[instruction.result] = if value < 32 { left >> value } else { 0 }
+    :load => @registers[instruction.result] = @memory.load_le32(address(value, width: 4))
+    :loadb => @registers[instruction.result] = @memory[address(value, width: 1)]
     :store => @memory.store_le32(address(value, width: 4), left)
     :storeb => @memory[address(value, width: 1)] = u8.wrap(left)
     :jump => return instruction.target

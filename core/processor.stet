@@ -285,7 +285,7 @@ fn Processor.step(edit self, last: Cycle, limit: Size) -> Bool fails TooLarge {
   }
 
   if finish > last { return false }
-  if @adds_to_report(instruction) and @held() >= limit { fail TooLarge { limit } }
+  if @held() >= limit and @adds_to_report(instruction) { fail TooLarge { limit } }
 
   @core.now = finish
   @core.pc = @take_effect(instruction) catch fault {
