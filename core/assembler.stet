@@ -1,6 +1,6 @@
 // Turns assembly into a program's bytes. README.md describes the syntax.
 
-import ./clock
+import ./clock { lap }
 import ./instructions { Instruction, Op, Register, max_instructions }
 
 // The first line is 1.
@@ -132,7 +132,7 @@ fn read_instruction(text: Str, names: Names, program_size: Size) -> Instruction 
   if op.shape.has_value {
     operand = operands.pop() else fail wrong_operands(op)
     value = read_value(operand, names)
-    if value.register is none { check_range(op, value.constant, operand) }
+    if value.register is none { range_of(op).check(value.constant, operand) }
     instruction.right = value.register else 0
     instruction.constant = u32.wrap(value.constant)  // This is two's complement.
   }
@@ -147,23 +147,22 @@ fn read_instruction(text: Str, names: Names, program_size: Size) -> Instruction 
   instruction
 }
 
-// Refuses a number whose low 32 bits would mean another number to the instruction.
-fn check_range(op: Op, number: Number, operand: Str) fails Mistake {
-  if longest_length(op) is some(longest) {
-    if not (0 <= number <= longest) { fail :bad_length(operand, longest) }
-    return
-  }
+// The numbers whose low 32 bits still mean that number to an instruction. The refusal of a length
+// of time is worded differently.
+data Range { lowest: Number, highest: u32, is_length: Bool = false }
 
-  lowest = -clock.lap / 2
-  highest = if op is :adjust { clock.lap / 2 - 1 } else { clock.lap - 1 }
-  if not (lowest <= number <= highest) { fail :bad_range(operand, lowest, highest) }
+// README.md has the same table.
+table range_of(op: Op) -> Range {
+  :sleep  => Range { lowest: 0, highest: lap - 1, is_length: true }
+  :budget => Range { lowest: 0, highest: lap / 2 - 1, is_length: true }
+  :adjust => Range { lowest: -lap / 2, highest: lap / 2 - 1 }
+  else    => Range { lowest: -lap / 2, highest: lap - 1 }
 }
 
-// Returns none if the instruction's value isn't a length of time.
-table longest_length(op: Op) -> u32? {
-  :sleep  => clock.lap - 1
-  :budget => clock.lap / 2 - 1
-  else    => none
+fn Range.check(self, number: Number, operand: Str) fails Mistake {
+  if @lowest <= number <= @highest { return }
+  if @is_length { fail :bad_length(operand, @highest) }
+  fail :bad_range(operand, @lowest, @highest)
 }
 
 fn wrong_operands(op: Op) -> Mistake {

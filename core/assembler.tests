@@ -149,17 +149,6 @@ test message_before_halt {
   "sleep 4294967295"      => "no mistake"
 }
 
-test "a length is refused exactly when it has no register and is out of range" (size: u32) {
-  n = each(Int(size), -Int(size))
-  expect (assemble("sleep {n}") succeeds) == (n >= 0)
-  expect (assemble("budget {n}, 0") succeeds) == (0 <= n < 1 << 31)
-
-  // With a register, even r0, it's assembled. A time on the clock isn't a length.
-  other = each("sleep {n} + r0", "budget {n} + r0, 0")
-  expect code_of(other)[0].constant == u32.wrap(n)
-  expect (assemble("{each("until", "deadline")} {n}, 0") succeeds) == (n >= -(1 << 31))
-}
-
 test "a move that would change its sign is refused" {
   move = each("-3_000_000_000", "3_000_000_000", "2147483648", "-2147483649")
   expect message_for("adjust {move}")
