@@ -1,13 +1,9 @@
 // What a network needs of a processor, in order to run several in step.
 
-import ./assembler
-
-fn load(source: Str, inputs: [Input] = []) -> Processor {
-  Processor.new(assembler.assemble(source.replace("|", "\n")), inputs)
-}
+import ../tests/helpers { program_of }
 
 fn next_event_after(source: Str, last: Cycle) -> Int {
-  var processor = load(source, [Input { at: 70, channel: 1, value: 0 }])
+  var processor = Processor.new(program_of(source), [Input { at: 70, channel: 1, value: 0 }])
   processor.advance(last)
   processor.next_event()
 }
@@ -21,18 +17,18 @@ test next_event_after {
   "halt", 10                      => no_end
 }
 
-expect load("").next_event() == 0
+expect Processor.new([], []).next_event() == 0
 
 test "one report covers all the advances since the last" {
-  source = "a: budget 9, a | send r0, 1 | end | jump a"
-  var stepped = load(source), whole = load(source)
+  program = program_of("a: budget 9, a | send r0, 1 | end | jump a")
+  var stepped = Processor.new(program, []), whole = Processor.new(program, [])
   for last in 0..100 { stepped.advance(last) }
   expect stepped.run_until(100) == whole.run_until(100)
 }
 
 test "unread inputs are counted across batches, on one channel" {
   input = Input { at: 0, channel: 1, value: 0 }
-  var processor = load("recv r1, 1 | halt", List.filled(5, input))
+  var processor = Processor.new(program_of("recv r1, 1 | halt"), List.filled(5, input))
   processor.add_inputs([input, Input { ..input, channel: 2 }])
   expect processor.inbox.count_unread(1) == 6
   processor.advance(10)
@@ -41,7 +37,7 @@ test "unread inputs are counted across batches, on one channel" {
 
 // Says how a run with a small limit ends, and how many outputs and ended budgets it has by then.
 fn limited_to(limit: Size, source: Str) -> Text {
-  var processor = load(source)
+  var processor = Processor.new(program_of(source), [])
   report = run_within(edit processor, 1 << 62, limit) catch _ {
     return "refused on {processor.core.now} with {processor.held()}"
   }

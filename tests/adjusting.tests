@@ -1,9 +1,8 @@
 // Firmware that moves its clock.
 
 import punctual { Input, Output }
-import ./helpers { last_cycle, program_of, run, stamps }
+import ./helpers { lap, last_cycle, program_of, run, stamps }
 
-const lap = 1 << 32
 const furthest = lap / 2 - 1
 
 test "moves add up" {

@@ -1,7 +1,5 @@
 import punctual { Budget, Input, Outcome, Output, Report }
-import ./helpers { run, stamps }
-
-const lap = 1 << 32
+import ./helpers { lap, run, stamps }
 
 // Each handler sends on its own channel, and so its stamp is 4 cycles after its trap.
 const handlers = """

@@ -1,8 +1,7 @@
 import punctual { Cycle, Input, LateInput, Output, Processor }
-import ./helpers { last_cycle, program_of, run, stamps }
+import ./helpers { lap, last_cycle, program_of, run, stamps }
 
 const echo = "again: recv r1, 5 | send r1, 0 | jump again"
-const lap = 1 << 32
 
 // A wrapping clock, or a count with too few bits, would take some of these for the past or for 0.
 const distances: List<Int> = [

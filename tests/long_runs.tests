@@ -1,12 +1,11 @@
 // Random firmware whose waits, budgets and inputs are laps apart, and whose clock moves by up to
 // half a lap, compared with the model.
 
-import punctual { Budget, Input, LateInput, Output, Processor, Report }
+import punctual { Input, LateInput, Processor, Report }
 import random { Rng }
-import ./helpers { last_cycle, program_of }
+import ./helpers { joined, lap, last_cycle, pick, program_of }
 import ./model
 
-const lap = 1 << 32
 const starts: List<Int> = [0, lap - 5, (1 << 40) - 2 * lap, 1 << 55, last_cycle - 3 * lap]
 
 // Some of these differ only in their top bit.
@@ -14,8 +13,6 @@ const channels: List<u8> = [0, 127, 128, 255]
 
 // The inputs, and the run that the model made of them, which ended on the cycle `until`.
 type Trial { source: Text, inputs: List<Input>, start: Int, until: Int, expected: Report }
-
-fn pick<T: Copy>(edit rng: Rng, choices: [T]) -> T { choices[rng.below(choices.size)] }
 
 // Most lengths are close to a quarter of a lap, a half or the like, so that events often coincide.
 fn length(edit rng: Rng) -> Int {
@@ -92,15 +89,14 @@ test "so does one in pieces, whose inputs come in batches and whose late ones ar
   for _ in 0..10 {
     Trial { source, inputs, start, until, expected } = new_trial(edit rng)
     var processor = Processor.new(program_of(source), [], start)
-    var outputs = List<Output>(), budgets = List<Budget>(), done = -1, given = -1
+    var so_far: Report? = none, done = -1, given = -1
     for _ in 0..8 {
       // This may be before the start, or in the part that's been simulated.
       last = min(cycle_around(edit rng, max(done, start)), until)
       give_until = max(max(given, last), cycle_around(edit rng, last))
       processor.add_inputs(inputs.filter(input => given < input.at <= give_until))
       report = processor.run_until(last)
-      outputs.extend(report.outputs)
-      budgets.extend(report.budgets)
+      so_far = joined(so_far, report)
       (done, given) = (max(done, last), give_until)
       expect report.cycle == max(done, start)
 
@@ -109,14 +105,7 @@ test "so does one in pieces, whose inputs come in batches and whose late ones ar
     }
 
     processor.add_inputs(inputs.filter(input => input.at > given))
-    report = processor.run_until(until)
-    whole = Report {
-      ..report,
-      outputs: outputs + report.outputs,
-      budgets: budgets + report.budgets,
-    }
-
-    expect (source, whole) == (source, expected)
+    expect (source, joined(so_far, processor.run_until(until))) == (source, expected)
   }
 }
 

@@ -1,9 +1,9 @@
 import punctual { Input, Processor, Report, TooLarge }
 import random { Rng }
 import ../core/processor as core_processor { run_within }
+import ./helpers { joined, lap, pick }
 import ./model
 
-const lap = 1 << 32
 const length = 400
 
 // Some of these put a wrap, half a lap or the last possible cycle inside the run.
@@ -24,11 +24,12 @@ const templates = """
   deadline T, L|deadline T, L|deadline R + N, L|end|end|end|slack D
   """
 
+const values = "N|R|R + N|R - N|-N|r0 + X"
+
 type Trial { source: Text, program: List<u8>, inputs: List<Input>, start: Int }
 
-fn pick(edit rng: Rng, choices: Str) -> Text {
-  options = choices.split_in(ascii_set("|\n"))
-  options[rng.below(options.size)]
+fn pick_template(edit rng: Rng, choices: Str) -> Text {
+  pick(edit rng, choices.split_in(ascii_set("|\n")))
 }
 
 fn fill_in(edit rng: Rng, template: Str, start: Int, first: Int, size: Int) -> Text {
@@ -40,7 +41,7 @@ fn fill_in(edit rng: Rng, template: Str, start: Int, first: Int, size: Int) -> T
       'N' => "{rng.below(36)}"
       'X' => "{rng.below(lap)}"
       'H' => "{lap / 2 - 3 + rng.below(7)}"
-      'V' => fill_in(edit rng, pick(edit rng, "N|R|R + N|R - N|-N|r0 + X"), start, first, size)
+      'V' => fill_in(edit rng, pick_template(edit rng, values), start, first, size)
       'T' => "{(start + rng.below(length) + if rng.below(9) == 0 { lap / 2 } else { 0 }) % lap}"
       'C' => if rng.below(40) == 0 { "256" } else { "{rng.below(2)}" }
       'A' => if rng.below(9) == 0 { "{65_530 + rng.below(7)}" } else { "{rng.below(6)}" }
@@ -53,7 +54,7 @@ fn fill_in(edit rng: Rng, template: Str, start: Int, first: Int, size: Int) -> T
 }
 
 fn new_trial(edit rng: Rng) -> Trial {
-  start = starts[rng.below(starts.size)]
+  start = pick(edit rng, starts)
   size = 4 + rng.below(20)
 
   // Some firmware first opens nearly all the budgets that it can, or it would never reach the
@@ -62,7 +63,7 @@ fn new_trial(edit rng: Rng) -> Trial {
   var source = "deadline {(start + 300 + rng.below(length)) % lap}, {first}\n".repeat(first)
   source.add("set r5, 35\nbudget {rng.below(2 * length)}, {first + rng.below(size)}\n")
   for _ in 2..size {
-    source.add(fill_in(edit rng, pick(edit rng, templates), start, first, size) + "\n")
+    source.add(fill_in(edit rng, pick_template(edit rng, templates), start, first, size) + "\n")
   }
 
   if rng.below(8) > 0 { source.add("jump {first + 1}") }
@@ -99,19 +100,16 @@ test "a run that's cut into pieces, and told of its inputs late, is the same" (s
   var rng = random.new(seed)
   for _ in 0..10 {
     trial = new_trial(edit rng)
-    whole = trial.run()
     var processor = Processor.new(trial.program, [], trial.start)
-    var outputs = List<punctual.Output>(), budgets = List<punctual.Budget>()
-    var done = trial.start - 1
+    var so_far: Report? = none, done = trial.start - 1
     while done < trial.start + length {
       last = min(done + 1 + rng.below(30), trial.start + length)
       processor.add_inputs(trial.inputs.filter(input => done < input.at <= last))
-      piece = processor.run_until(last)
-      outputs.extend(piece.outputs)
-      budgets.extend(piece.budgets)
+      so_far = joined(so_far, processor.run_until(last))
       done = last
-      if done == trial.start + length { expect Report { ..piece, outputs, budgets } == whole }
     }
+
+    expect so_far == trial.run()
   }
 }
 

@@ -1,11 +1,10 @@
 // Random firmware on random networks, compared with the model and with each machine on its own.
 
-import punctual { Input, Machine, Message, Network, NetworkReport, Radio, Report, Slot }
+import punctual { Input, Machine, Message, Network, NetworkReport, Radio, Slot }
 import random { Rng }
-import ./helpers { last_cycle, program_of }
+import ./helpers { joined, lap, last_cycle, pick, program_of }
 import ./network_model
 
-const lap = 1 << 32
 const length = 600
 const channel: u8 = 9
 
@@ -13,8 +12,6 @@ const channel: u8 = 9
 const long = 9_000_000
 
 type Trial { radio: Radio, machines: List<Machine>, start: Int, until: Int }
-
-fn pick<T: Copy>(edit rng: Rng, choices: [T]) -> T { choices[rng.below(choices.size)] }
 
 // A few instructions, whose waits are in units of `scale` cycles. The next have the label `next`.
 fn fragment(edit rng: Rng, frame: Int, scale: Int, next: Str) -> Text {
@@ -97,15 +94,16 @@ test "each machine does what it would do alone, given the messages that it heard
   }
 }
 
-// The report that one call would have given for two pieces.
-fn joined(first: NetworkReport, second: NetworkReport) -> NetworkReport {
-  machines = List.filled_by(first.machines.size, i => Report {
-    ..second.machines[i],
-    outputs: first.machines[i].outputs + second.machines[i].outputs,
-    budgets: first.machines[i].budgets + second.machines[i].budgets,
-  })
-
-  NetworkReport { machines, messages: first.messages + second.messages, totals: second.totals }
+fn joined_for_network(so_far: NetworkReport?, piece: NetworkReport) -> NetworkReport {
+  earlier = so_far else return piece
+  NetworkReport {
+    machines: List.filled_by(
+      earlier.machines.size,
+      i => joined(earlier.machines[i], piece.machines[i]),
+    ),
+    messages: earlier.messages + piece.messages,
+    totals: piece.totals,
+  }
 }
 
 test "a network that's run in pieces, and told of its inputs late, is the same" (seed: u64) {
@@ -127,7 +125,7 @@ test "a network that's run in pieces, and told of its inputs late, is the same" 
       piece = network.run_until(last)
       expect piece.messages.all(it => done < it.at + trial.radio.airtime <= last)
       done = max(done, last)
-      so_far = if so_far is some(earlier) { joined(earlier, piece) } else { piece }
+      so_far = joined_for_network(so_far, piece)
     }
 
     expect so_far == trial.run()

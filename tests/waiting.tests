@@ -1,6 +1,4 @@
-import ./helpers { last_cycle, run, stamps }
-
-const lap = 1 << 32
+import ./helpers { lap, last_cycle, run, stamps }
 
 // The first send is only reached on time, and the second only when late.
 const wait_until = "until r1, late | send r0, 0 | halt | late: send r0, 1 | halt"
