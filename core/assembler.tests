@@ -1,3 +1,6 @@
+import ../tests/helpers { run }
+import ./processor { Output }
+
 fn code_of(source: Str) -> List<Instruction> { instructions.decode(assemble(source)) }
 
 fn message_for(source: Str) -> Text {
@@ -41,6 +44,11 @@ test "a negative constant can be added or subtracted" {
 test "a comment ends at a lone CR, which counts as one line" {
   expect code_of("set r1, 7 ; first\rsend r1, 0\nhalt").map(it => it.op) == [:set, :send, :halt]
   expect message_for("halt\rhalt\r\noops") == "line 3: there's no instruction called 'oops'"
+}
+
+test "a send isn't lost after a comment that ends in a lone CR" {
+  expect run("set r1, 7 ; first\rsend r1, 0\nhalt").outputs
+    == [Output { at: 5, channel: 0, value: 7 }]
 }
 
 table Ending | text: Str {

@@ -1,4 +1,5 @@
-// What a network needs of a processor, in order to run several in step.
+// What callers can't reach: the parts of a processor that a network needs in order to run several
+// in step, and the limit on a report, which is tried here at small sizes.
 
 import ../tests/helpers { program_of }
 

@@ -41,13 +41,12 @@ test "a slot goes by the moved clock, below 0 and past a wrap" {
     == [Output { at: 4_294_967_504, channel: 1, value: 6 }]
 }
 
-// Returns the state, the cycle and the offset.
-fn ending(source: Str) -> (punctual.State, Int, Int) {
+fn state_cycle_and_offset(source: Str) -> (punctual.State, Int, Int) {
   report = run("{source} | halt")
   (report.state, report.cycle, report.offset)
 }
 
-test ending {
+test state_cycle_and_offset {
   "adjust 2147483647"               => (:halted, 2, 2_147_483_647)
   "adjust -2147483648"              => (:faulted(:bad_adjustment), 1, 0)
   "set r1, 0xffff_ffe2 | adjust r1" => (:halted, 3, -30)
@@ -55,7 +54,7 @@ test ending {
 
 // With a register, even r0, the second move can be any word.
 fn after_moves(first: Int, second: Int) -> (punctual.State, Int, Int) {
-  ending("adjust {first} | adjust {second} + r0")
+  state_cycle_and_offset("adjust {first} | adjust {second} + r0")
 }
 
 test after_moves {

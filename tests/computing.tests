@@ -1,5 +1,5 @@
-import punctual { Output, Processor }
-import ./helpers { program_of, run, stamps }
+import punctual { Output }
+import ./helpers { run }
 
 // Returns the answer and what it cost.
 fn calculate(mnemonic: Str, left: u32, right: u32) -> (u32, Int) {
@@ -53,18 +53,13 @@ test "an output is stamped with the cycle on which its instruction finishes" {
     == [Output { at: 105, channel: 255, value: 7 }, Output { at: 109, channel: 7, value: 0 }]
 }
 
-test "a send isn't lost after a comment that ends in a lone CR" {
-  expect run("set r1, 7 ; first\rsend r1, 0\nhalt").outputs
-    == [Output { at: 5, channel: 0, value: 7 }]
-}
-
 // Returns the state, with its address and cycle.
-fn ending(source: Str) -> Text {
+fn how_it_stops(source: Str) -> Text {
   report = run(source)
   "{report.state} at {report.address} on {report.cycle}"
 }
 
-test ending {
+test how_it_stops {
   "halt"                       => "halted at 0 on 1"
   ""                           => "faulted(outside_program) at 0 on 0"
   "set r1, 1"                  => "faulted(outside_program) at 1 on 1"
@@ -78,29 +73,14 @@ test ending {
   "send r1, 256"               => "faulted(bad_channel) at 0 on 4"
 }
 
-test "a run stops at its last cycle, and the next carries on from there" {
-  var processor = Processor.new(program_of("again: send r1, 0 | jump again"), [])
-  first = processor.run_until(15)
-  expect stamps(first) == [4, 10] and first.state == :running and first.cycle == 15
-  expect processor.run_until(3).cycle == 15
-  expect stamps(processor.run_until(16)) == [16]
-}
-
-test "a run that ends before its start does nothing, and reports the start as its cycle" {
-  var processor = Processor.new(program_of("send r1, 0 | halt"), [], start: 100)
-  report = processor.run_until(each(0, 99, 100))
-  expect report.cycle == 100 and report.executed == 0 and report.state == :running
-  expect stamps(processor.run_until(200)) == [104]
-}
-
 test "calls, late labels and handlers work at the far end of the longest program" {
-  ending = """
+  far_end = """
     far: call routine | until 0, late | halt
     late: budget 5, handler | sleep 9
     routine: goto r15
     handler: halt
     """
 
-  report = run("jump far |" + "halt |".repeat(65_528) + ending, until: 100)
+  report = run("jump far |" + "halt |".repeat(65_528) + far_end, until: 100)
   expect report.state == :halted and report.address == 65_535 and report.cycle == 14
 }

@@ -144,16 +144,3 @@ test "an input for cycle 0 is only late once that cycle has been simulated" {
   _ = processor.run_until(0)
   expect processor.add_inputs([input_at(0, 2)]) fails LateInput { simulated: 0, .. }
 }
-
-// If each reply costs as much as the inputs that are waiting, this goes over a test's limit on
-// work.
-test "a reply can be added in each frame, ahead of a long timetable on the same channel" {
-  frames = 100_000
-  timetable = List.filled_by(frames, frame => input_at(1000 * frame + 500, 1))
-  var processor = Processor.new(program_of(echo), timetable)
-  for frame in 0..frames {
-    start = 1000 * frame
-    processor.add_inputs([input_at(start + 100, 2)])
-    expect stamps(processor.run_until(start + 999)) == [start + 104, start + 504]
-  }
-}

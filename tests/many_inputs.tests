@@ -3,7 +3,7 @@
 
 import punctual { Input, Output, Processor }
 import random { Rng }
-import ./helpers { last_cycle, program_of }
+import ./helpers { last_cycle, program_of, stamps }
 
 const echo = "again: recv r1, 0 | send r1, 0 | jump again"
 const frames = 100_000
@@ -46,4 +46,15 @@ test "a long run in pieces is quick and the same as in one go, wherever its inpu
   expect outputs == punctual.run(program_of(echo), inputs, last_cycle).outputs
   expect outputs.map(output => output.value)
     == inputs.sorted_by(input => (input.at, input.value)).map(input => input.value)
+}
+
+test "a reply can be added in each frame, ahead of a long timetable on the same channel" {
+  timetable =
+    List.filled_by(frames, i => Input { at: frame_length * i + 500, channel: 0, value: 1 })
+  var processor = Processor.new(program_of(echo), timetable)
+  for frame in 0..frames {
+    start = frame_length * frame
+    processor.add_inputs([Input { at: start + 100, channel: 0, value: 2 }])
+    expect stamps(processor.run_until(start + frame_length - 1)) == [start + 104, start + 504]
+  }
 }

@@ -1,16 +1,14 @@
 // Machines on a network whose clocks disagree.
 
 import punctual { Machine, NetworkReport, Slot }
-import ./factory { base, lathe, machines, press, run, summary }
+import ./factory { base, lathe, machines, press, run, sender, summary }
 import ./helpers { program_of, stamps }
 
 const beacon = "set r1, 1000 | a: slot r1, 10 | time r2 | send r2, 9 | jump a"
 
-fn sending_on(cycle: Int) -> Text { "set r1, 1000 | a: slot r1, {cycle} | send r1, 9 | jump a" }
-
 // Runs two frames, in which the press does something to its clock before it starts to send.
 fn run_after(prelude: Str) -> NetworkReport {
-  var given = machines("{prelude} | {sending_on(100)}", sending_on(200))
+  var given = machines("{prelude} | {sender(100, 7)}", sender(200, 8))
   given[press].listens = true
   given[base] = Machine { program: program_of(beacon), slot: Slot { first: 0, length: 100 } }
   run(given, until: 1999)
@@ -50,7 +48,7 @@ test mistakes_after {
 
 test "a move changes no other machine's clock, nor when a message arrives" (move: i32) {
   listen = "recv r2, 9 | time r3 | halt"
-  var given = machines("adjust {move} | {listen}", sending_on(200), listen)
+  var given = machines("adjust {move} | {listen}", sender(200, 8), listen)
   given[press].listens = true
   report = run(given, until: 999)
   expect summary(report) == "204"

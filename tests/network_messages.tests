@@ -26,11 +26,11 @@ test "a message is reported once, in the piece in which it leaves the air" {
   expect summary(network.run_until(999)) == "204"
 }
 
-fn sending_on(press_cycle: Int, lathe_cycle: Int) -> Text {
+fn summary_for_cycles(press_cycle: Int, lathe_cycle: Int) -> Text {
   summary(run(machines(sender(press_cycle, 7), sender(lathe_cycle, 8)), until: 999))
 }
 
-test sending_on {
+test summary_for_cycles {
   176, 196 => "180, 200"
   177, 196 => "181 out of slot collided, 200 collided"
   177, 250 => "181 out of slot, 254"

@@ -1,8 +1,7 @@
 // The runs that `run` refuses. bench/limit.stet has those that are too large.
 
-import punctual { BadProgram, Cycle, Network, Processor }
-import ./factory
-import ./helpers { program_of, run }
+import punctual { BadProgram, Cycle }
+import ./helpers { run, stamps }
 
 const always_late = "budget 1, late | send r0, 9 | end | late: halt"
 const start = 4_294_967_000
@@ -23,10 +22,7 @@ test "a bad program is refused first" {
   expect punctual.run([1, 0, 0], [], 2000, start) fails BadProgram.incomplete(0)
 }
 
-test "a piece that ends before the start runs nothing, and isn't refused" {
-  var processor = Processor.new(program_of(always_late), [], start)
-  var network = Network.new(factory.radio, factory.machines(always_late), start)
-  for report in [processor.run_until(2000), network.run_until(2000).machines[factory.press]] {
-    expect report.state == :running and report.cycle == start and report.executed == 0
-  }
+test "a long run is never too large if little happens in it" {
+  report = run("sleep 4_000_000_000 | send r0, 1 | halt", until: 1 << 62)
+  expect report.state == :halted and stamps(report) == [4_000_000_005]
 }

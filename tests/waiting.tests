@@ -12,11 +12,6 @@ test "sleep waits for any 32-bit number of cycles" (cycles: u32) {
   expect stamps(run("sleep {cycles} | send r0, 0 | halt", start)) == [start + 1 + cycles + 4]
 }
 
-test "a long run is never too large if little happens in it" {
-  report = run("sleep 4_000_000_000 | send r0, 1 | halt", until: 1 << 62)
-  expect report.state == :halted and stamps(report) == [4_000_000_005]
-}
-
 test "a sleep never ends early, even if its length was meant to be negative" {
   report = run("set r1, -5 | sleep r1 | halt", until: 1 << 33)
   expect report.state == :halted and report.cycle == 4_294_967_294
