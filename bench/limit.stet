@@ -1,6 +1,7 @@
 // Times runs that reach the limit on a one-call run's report, and fails if one of them gives a
 // wrong answer. Each is in a function of its own, so that only one report is held at a time.
 import punctual { Cycle, Processor }
+import ./timing { check, measure }
 
 const forever = 1 << 62
 const limit = 16_777_216
@@ -23,45 +24,49 @@ const radio = """
           jump frame
   """
 
-data WrongAnswer { name: Text }
-
 fn main() {
-  measure("as many outputs as a report can hold", fill_with_outputs)
-  measure("as many budgets", fill_with_budgets)
-  measure("half as many of each", fill_with_both)
-  measure("one output more", () => is_too_large(sender, until: 100_663_300))
-  measure("one budget more", () => is_too_large(trapper, until: limit + 1))
-  measure("one more of either", () => is_too_large(late_sender, until: 41_943_045))
-  measure("one output more, from a processor", pass_the_limit_in_one_piece)
-  measure("trapping for good", () => is_too_large(trapper, until: forever))
-  measure("missing every frame for good", () => is_too_large(radio, until: forever))
+  measure("as many outputs as a report can hold", "events", fill_with_outputs)
+  measure("as many budgets", "events", fill_with_budgets)
+  measure("half as many of each", "events", fill_with_both)
+  measure("one output more, from a processor", "events", pass_the_limit_in_one_piece)
+  measure_refusal("one output more", sender, until: 100_663_300)
+  measure_refusal("one budget more", trapper, until: limit + 1)
+  measure_refusal("one more of either", late_sender, until: 41_943_045)
+  measure_refusal("trapping for good", trapper, until: forever)
+  measure_refusal("missing every frame for good", radio, until: forever)
 }
 
-// The job returns whether its answer was right.
-fn measure<E>(name: Str, job: fn() -> Bool fails E) fails E | WrongAnswer {
-  start = Clock.monotonic()
-  if not job() { fail WrongAnswer { name } }
-  time = Clock.monotonic() - start
-  Console.print("{name}: {time.ms()} ms")
-}
-
-fn fill_with_outputs() -> Bool {
+fn fill_with_outputs() -> Int {
   report = punctual.run(punctual.assemble(sender), [], until: 100_663_299)
-  report.outputs.size == limit and report.outputs.last()?.at == 100_663_294
+  check(report.outputs.size == limit and report.outputs.last()?.at == 100_663_294)
+  report.outputs.size
 }
 
-fn fill_with_budgets() -> Bool {
-  punctual.run(punctual.assemble(trapper), [], until: limit).budgets.size == limit
+fn fill_with_budgets() -> Int {
+  report = punctual.run(punctual.assemble(trapper), [], until: limit)
+  check(report.budgets.size == limit)
+  report.budgets.size
 }
 
-fn fill_with_both() -> Bool {
+fn fill_with_both() -> Int {
   report = punctual.run(punctual.assemble(late_sender), [], until: 41_943_044)
-  (report.outputs.size, report.budgets.size, report.open_budgets.size) == (8_388_608, 8_388_608, 1)
+  check(report.outputs.size == limit / 2 and report.budgets.size == limit / 2)
+  check(report.open_budgets.size == 1)
+  report.outputs.size + report.budgets.size
 }
 
-fn pass_the_limit_in_one_piece() -> Bool {
+fn pass_the_limit_in_one_piece() -> Int {
   var processor = Processor.new(punctual.assemble(sender), [])
-  processor.run_until(100_663_300).outputs.size == limit + 1
+  report = processor.run_until(100_663_300)
+  check(report.outputs.size == limit + 1)
+  report.outputs.size
+}
+
+fn measure_refusal(name: Str, source: Str, until: Cycle) {
+  measure(name, "refusal", () => {
+    check(is_too_large(source, until))
+    1
+  })
 }
 
 fn is_too_large(source: Str, until: Cycle) -> Bool {

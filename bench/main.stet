@@ -1,6 +1,7 @@
 // Times the processor on large runs, and fails if one of them gives a wrong answer.
 import punctual { Input, Processor }
 import random
+import ./timing { check, measure }
 
 const forever = 1 << 62
 
@@ -54,28 +55,18 @@ const nest = """
            halt
   """
 
-data WrongAnswer {}
-
 fn main() {
-  measure("computing", count_primes)
-  measure("a day of radio frames", run_for_a_day)
-  measure("10 million inputs, out of order", echo_shuffled_inputs)
-  measure("a million replies, among a million inputs", echo_replies)
-  measure("10 million budgets, nested 256 deep", expire_deep_nests)
-  measure("the longest program", run_longest_program)
-}
-
-// The job returns how many instructions it ran.
-fn measure<E>(name: Str, job: fn() -> Int fails E) fails E {
-  start = Clock.monotonic()
-  executed = job()
-  time = Clock.monotonic() - start
-  Console.print("{name}: {executed.with_commas()} instructions in {time.ms()} ms")
+  measure("computing", "instructions", count_primes)
+  measure("a day of radio frames", "instructions", run_for_a_day)
+  measure("10 million inputs, out of order", "instructions", echo_shuffled_inputs)
+  measure("a million replies, among a million inputs", "instructions", echo_replies)
+  measure("10 million budgets, nested 256 deep", "instructions", expire_deep_nests)
+  measure("the longest program", "instructions", run_longest_program)
 }
 
 fn count_primes() -> Int {
   report = punctual.run(punctual.assemble(sieve), [], forever)
-  if report.registers[4] != 6542 { fail WrongAnswer {} }
+  check(report.registers[4] == 6542)
   report.executed
 }
 
@@ -87,12 +78,12 @@ fn run_for_a_day() -> Int {
     frames = List.filled_by(90, i => (second * 100 + i + i / 9) * 1_000_000)
     processor.add_inputs(frames.map(at => Input { at: at + 5100, channel: 0, value: 1 }))
     report = processor.run_until((second + 1) * 100_000_000)
-    if report.outputs.any(output => output.at % 1_000_000 != 5105) { fail WrongAnswer {} }
+    check(report.outputs.all(output => output.at % 1_000_000 == 5105))
     sent += report.outputs.size
     executed = report.executed
   }
 
-  if sent != 86_400 * 90 { fail WrongAnswer {} }
+  check(sent == 86_400 * 90)
   executed
 }
 
@@ -101,10 +92,8 @@ fn echo_shuffled_inputs() -> Int {
   var rng = random.new(1)
   rng.shuffle(edit inputs)
   report = punctual.run(punctual.assemble(echo), inputs, forever)
-  if report.outputs.size != inputs.size { fail WrongAnswer {} }
-  for i, output in report.outputs {
-    if output.value != i { fail WrongAnswer {} }
-  }
+  check(report.outputs.size == inputs.size)
+  for i, output in report.outputs { check(output.value == i) }
 
   report.executed
 }
@@ -117,7 +106,7 @@ fn echo_replies() -> Int {
   for frame in 0..frames {
     processor.add_inputs([Input { at: 1000 * frame + 100, channel: 0, value: 2 }])
     report = processor.run_until(1000 * frame + 999)
-    if report.outputs.map(output => output.value) != [2, 1] { fail WrongAnswer {} }
+    check(report.outputs.map(output => output.value) == [2, 1])
     executed = report.executed
   }
 
@@ -126,9 +115,7 @@ fn echo_replies() -> Int {
 
 fn expire_deep_nests() -> Int {
   report = punctual.run(punctual.assemble(nest), [], forever)
-  if report.budgets.count(budget => budget.outcome == :discarded) != 40_000 * 255 {
-    fail WrongAnswer {}
-  }
+  check(report.budgets.count(budget => budget.outcome == :discarded) == 40_000 * 255)
 
   report.executed
 }
@@ -137,6 +124,6 @@ fn run_longest_program() -> Int {
   source =
     List.filled_by(65_535, i => "line_{i}: jump line_{i + 1}\n").join("") + "line_65535: halt"
   report = punctual.run(punctual.assemble(source), [], forever)
-  if report.address != 65_535 { fail WrongAnswer {} }
+  check(report.address == 65_535)
   report.executed
 }

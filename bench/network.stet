@@ -1,23 +1,14 @@
 // Times large networks, and fails if one of them gives a wrong answer.
 import punctual { Machine, Network, Radio, Slot, Totals }
+import ./timing { check, measure }
 
 const echo = "a: recv r1, 9\n send r1, 1\n jump a"
 
-data WrongAnswer {}
-
 fn main() {
-  measure("an hour of 20 machines and a base", run_for_an_hour)
-  measure("256 machines that all hear each other", hear_everyone)
-  measure("256 machines that flood the longest airtime", flood)
-  measure("one listener that computes, among 255 that wait", compute_among_the_idle)
-}
-
-// The job returns how many messages left the air.
-fn measure<E>(name: Str, job: fn() -> Int fails E) fails E {
-  start = Clock.monotonic()
-  messages = job()
-  time = Clock.monotonic() - start
-  Console.print("{name}: {messages.with_commas()} messages in {time.ms()} ms")
+  measure("an hour of 20 machines and a base", "messages", run_for_an_hour)
+  measure("256 machines that all hear each other", "messages", hear_everyone)
+  measure("256 machines that flood the longest airtime", "messages", flood)
+  measure("one listener that computes, among 255 that wait", "messages", compute_among_the_idle)
 }
 
 fn listener(source: Str) -> Machine {
@@ -40,8 +31,8 @@ fn run_for_an_hour() -> Int {
     totals = report.totals
   }
 
-  if totals != List.filled(20, Totals { messages: 360_000 }) + [Totals {}] { fail WrongAnswer {} }
-  if outputs != 7_200_000 { fail WrongAnswer {} }
+  check(totals == List.filled(20, Totals { messages: 360_000 }) + [Totals {}])
+  check(outputs == 7_200_000)
   outputs
 }
 
@@ -65,8 +56,8 @@ fn hear_everyone() -> Int {
 
   var network = Network.new(Radio { frame: 25_600, airtime: 20, channel: 9 }, machines)
   report = network.run_until(frames * 25_600)
-  if report.totals.any(totals => totals != Totals { messages: frames }) { fail WrongAnswer {} }
-  if report.machines.any(machine => machine.registers[3] != 255 * frames) { fail WrongAnswer {} }
+  check(report.totals.all(totals => totals == Totals { messages: frames }))
+  check(report.machines.all(machine => machine.registers[3] == 255 * frames))
   report.messages.size
 }
 
@@ -79,7 +70,7 @@ fn flood() -> Int {
     collided += network.run_until(piece * 10_000).messages.count(message => message.has_collided)
   }
 
-  if collided != 256 * 20_000 { fail WrongAnswer {} }
+  check(collided == 256 * 20_000)
   collided
 }
 
@@ -89,6 +80,6 @@ fn compute_among_the_idle() -> Int {
   machines.push(listener("a: add r1, r1, 1\n blt r1, 1_000_000, a\n send r1, 9\n halt"))
   var network = Network.new(Radio { frame: 1, airtime: 1, channel: 9 }, machines)
   report = network.run_until(1 << 62)
-  if report.machines.any(machine => machine.registers[1] != 1_000_000) { fail WrongAnswer {} }
+  check(report.machines.all(machine => machine.registers[1] == 1_000_000))
   report.messages.size
 }
