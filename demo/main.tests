@@ -94,6 +94,14 @@ test "a reading that only just fits, or only just doesn't, gives a message or th
   expect given_441_on(u16(each(120..=130))) is "21 in slot" | "lamp 1"
 }
 
+// The sensor's budget ends on cycle 203 of the frame, which leaves no time for its `end`.
+test "a reading on the last cycle of the timeout is taken, but 0 is sent" {
+  var network = Network.new(radio, [monitor(100, [(203, 441)])], start)
+  report = network.run_until(start + 999)
+  expect report.machines[0].registers[3] == 441 and report.machines[0].budgets[0].outcome == :missed
+  expect report.messages.map(message => message.value) == [0]
+}
+
 // Returns how many messages and lamps there are in each frame, once the machine has been set up.
 fn signals_by_frame(machine: Machine, frames: Int) -> List<Int> {
   var network = Network.new(radio, [machine], start)
