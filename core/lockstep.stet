@@ -99,11 +99,7 @@ pub fn Lockstep.earliest_possible_stamp(self) -> Int {
   claim result == no_end or not @has_nothing_before(result + 1)
 
   var earliest: Int = @air.first_stamp() else no_end
-  for i, index in @listeners {
-    invariant every j in 0..i { @stations[@listeners[j]].next_event >= earliest }
-
-    earliest = min(earliest, @stations[index].next_event)
-  }
+  for index in @listeners { earliest = min(earliest, @stations[index].next_event) }
 
   earliest
 }

@@ -219,6 +219,8 @@ fn Processor.simulate(edit self, last: Cycle, limit: Size) fails TooLarge {
   @trace = proof_only(Trace { start: @core.position() })
   while @state is :running {
     invariant old @core.now <= @core.now <= max(last, old @core.now)
+
+    // The limit holds after every step, and not only at the end.
     invariant @held() <= max(limit, (old self).held())
 
     // The trace accounts for all that has happened so far.

@@ -152,17 +152,14 @@ pub fn Station.advance(edit self, last: Cycle, edit air: Air) {
 
   spec before = (old self).outputs()
   new = @processor.outputs[seen..]
-  prove @reported + @processor.outputs == before + new
   prove every i, output in new {
     old @next_event <= output.at <= last and every j in 0..i { new[j].at < output.at }
   }
 
   for i, output in new {
     invariant are_on(air, before + new[..i], @index, @channel)
-    invariant has_only_gained(old air, air, @index, old @next_event, last)
     invariant is_timetable_of(@timetable, @role, before + new[..i])
 
-    prove before + new[..i + 1] == before + new[..i] + [output]
     if output.channel != @channel { continue }
     prove every earlier in before + new[..i] { earlier.at < output.at }
     air.add(Transmission { at: output.at, sender: @index, value: output.value })
